@@ -1,0 +1,26 @@
+// Helpers for the tests that run the real server on a simulated network, disk and clock.
+import server/scenarios { TestClient, anonymous, as_user }
+import ./main
+
+pub fn with_server(scene: fn()) {
+  scenarios.run(main.main, settings: ["ADMIN_NAME=admin", "ADMIN_PASSWORD=admin password"], scene)
+}
+
+fn enter(path: Str, name: Str) -> TestClient {
+  as_user(name).with_login(anonymous().post(path, "name={name}&password={name}+password", :form))
+}
+
+pub fn sign_up(name: Str) -> TestClient { enter("/join", name) }
+pub fn log_in(name: Str) -> TestClient { enter("/login", name) }
+
+pub fn role_path(person: TestClient) -> Text { "/people/{person.get("/me").text_at("id")}/role" }
+
+// Signs someone up, and has the admin give them a role.
+pub fn appoint(admin: TestClient, name: Str, role: Str) -> TestClient {
+  person = sign_up(name)
+  expect admin.put(role_path(person), role).status() == 200
+  person
+}
+
+pub const marketer_role = `{"role":"marketer"}`
+pub const editor_role = `{"role":"editor"}`

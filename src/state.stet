@@ -1,0 +1,46 @@
+// The stored data, and the rules that every change has to follow. The tables are private, so a
+// handler gets its rows from access.stet.
+part access
+
+import json { Json }
+import server/http
+import server/saved_state { Tx }
+import server/store
+
+// The admin's level in server/members. It's apart from `Role`, and only lets them hand roles out.
+pub const admin_level = 1
+
+// A person has one role at most, so nobody can take two steps of a release alone.
+pub type Role = marketer | editor
+pub Role is Json
+
+pub type State {
+  roles: store.Table<Text, Role> = store.Table(),  // by member id
+}
+
+pub State is store.Tables
+
+pub const database = saved_state.Database<State>.new()
+
+pub State is saved_state.Stored {
+  keeps_members = true
+
+  // This runs after every change, whichever route made it. If a rule is broken, nothing is saved.
+  fn rules(before: State, after: State, edit tx: Tx) {
+    // A new table won't compile until it's listed here.
+    State { roles } = after
+
+    roles_come_from_admin = roles.all_changes(before.roles, (id, _, role) => {
+      tx.role >= admin_level or (id == tx.user_id and role is none)
+    })
+
+    tx.guard_rule("only the admin gives out roles", roles_come_from_admin)
+  }
+}
+
+// ## Changing rows
+
+pub fn State.put_role(edit self, member_id: Str, take role: Role) { @roles.put(member_id, role) }
+
+// The library calls this as the member who has left.
+pub fn State.remove_member(edit self, edit tx: Tx, _member_id: Str) { @roles.remove(tx.user_id) }
