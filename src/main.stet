@@ -13,10 +13,12 @@ import server/saved_state
 import ./accounts
 import ./people
 import ./state { admin_level, database }
+import ./table_routes
 
 fn add_routes(edit router: http.Router<Text>) {
   accounts.add_routes(edit router)
   people.add_routes(edit router)
+  table_routes.add_routes(edit router)
   router.health("/healthz", () => true)
 }
 

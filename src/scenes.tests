@@ -1,6 +1,9 @@
 // Helpers for the tests that run the real server on a simulated network, disk and clock.
+import json
 import server/scenarios { TestClient, anonymous, as_user }
+import ./companies { Company }
 import ./main
+import ./samples { market }
 
 pub fn with_server(scene: fn()) {
   scenarios.run(main.main, settings: ["ADMIN_NAME=admin", "ADMIN_PASSWORD=admin password"], scene)
@@ -24,3 +27,15 @@ pub fn appoint(admin: TestClient, name: Str, role: Str) -> TestClient {
 
 pub const marketer_role = `{"role":"marketer"}`
 pub const editor_role = `{"role":"editor"}`
+
+pub fn table_json(companies: [Company]) -> Text { "\{\"companies\":{json.encode(copy companies)}}" }
+
+pub data Office { admin: TestClient, marketer: TestClient, editor: TestClient }
+
+// Appoints a marketer and an editor, and supplies the sample table.
+pub fn open_office() -> Office {
+  admin = log_in("admin")
+  marketer = appoint(admin, "mia", marketer_role)
+  expect marketer.put("/companies", table_json(market())).status() == 200
+  Office { admin, marketer, editor: appoint(admin, "edda", editor_role) }
+}

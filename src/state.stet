@@ -2,10 +2,12 @@
 // handler gets its rows from access.stet.
 part access
 
+import error
 import json { Json }
 import server/http
 import server/saved_state { Tx }
 import server/store
+import ./companies { Company }
 
 // The admin's level in server/members. It's apart from `Role`, and only lets them hand roles out.
 pub const admin_level = 1
@@ -14,8 +16,12 @@ pub const admin_level = 1
 pub type Role = marketer | editor
 pub Role is Json
 
+// The company table is one row, since it's always replaced and searched as a whole.
+const current = "current"
+
 pub type State {
-  roles: store.Table<Text, Role> = store.Table(),  // by member id
+  roles: store.Table<Text, Role> = store.Table(),                    // by member id
+  tables: store.Table<Text, Frozen<List<Company>>> = store.Table(),  // under `current` alone
 }
 
 pub State is store.Tables
@@ -28,19 +34,27 @@ pub State is saved_state.Stored {
   // This runs after every change, whichever route made it. If a rule is broken, nothing is saved.
   fn rules(before: State, after: State, edit tx: Tx) {
     // A new table won't compile until it's listed here.
-    State { roles } = after
+    State { roles, tables } = after
+    author = before.roles.get(tx.user_id)
 
     roles_come_from_admin = roles.all_changes(before.roles, (id, _, role) => {
       tx.role >= admin_level or (id == tx.user_id and role is none)
     })
 
     tx.guard_rule("only the admin gives out roles", roles_come_from_admin)
+
+    table_is_marketers = tables.all_changes(before.tables, (_, _, _) => author == :marketer)
+    tx.guard_rule("only a marketer supplies the table", table_is_marketers)
   }
 }
+
+fn State.companies(self) -> Frozen<List<Company>> { @tables.get(current) else Frozen.of([]) }
 
 // ## Changing rows
 
 pub fn State.put_role(edit self, member_id: Str, take role: Role) { @roles.put(member_id, role) }
+
+pub fn State.put_table(edit self, take rows: Frozen<List<Company>>) { @tables.put(current, rows) }
 
 // The library calls this as the member who has left.
 pub fn State.remove_member(edit self, edit tx: Tx, _member_id: Str) { @roles.remove(tx.user_id) }

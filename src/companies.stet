@@ -1,0 +1,43 @@
+// The table of comparable companies, which is the crowd that a customer hides in.
+import json { Json }
+import unicode
+
+pub const max_companies = 20_000
+const max_labels = 6
+
+pub type CompanyId = Text
+  where 1 <= it.size <= 64 and it.bytes.all(b => b.is_letter() or b.is_digit() or b is '-' | '_'),
+    "must be 1 to 64 letters, digits, hyphens or underscores"
+
+pub type Name = Text where is_tidy(it, 200), "must be 1 to 200 bytes, with no space around them"
+pub type Label = Text where is_tidy(it, 80), "must be 1 to 80 bytes, with no space around them"
+
+// The true ways to name an industry or a region, from the narrowest to the broadest, as in
+// ["Norway", "the Nordics", "Europe"].
+pub type Labels = List<Label> where 1 <= it.size <= max_labels, "must have 1 to 6 labels"
+
+pub type Headcount = Int where 1 <= it <= 100_000_000
+
+pub data Company { id: CompanyId, name: Name, industry: Labels, region: Labels, staff: Headcount }
+pub Company is Json
+
+fn is_tidy(text: Str, max_size: Int) -> Bool {
+  1 <= text.size <= max_size and unicode.trim(text) == text
+}
+
+// Two names are the same if they differ only in case, spacing or Unicode form.
+pub fn name_key(name: Str) -> Text { unicode.words(unicode.name_key(name)).join(" ") }
+
+// Returns the position of the first row whose id or name an earlier row has. A company that was
+// listed twice would make a crowd look larger than it is.
+pub fn find_repeat(companies: [Company]) -> Size? {
+  var ids = Set<Text>(), names = Set<Text>()
+  for at, company in companies {
+    name = name_key(company.name)
+    if ids.has(company.id) or names.has(name) { return at }
+    ids.add(company.id)
+    names.add(name)
+  }
+
+  none
+}

@@ -1,0 +1,36 @@
+import server/scenarios
+import ./samples { market }
+import ./scenes { open_office, sign_up, table_json, with_server }
+
+with scenarios
+
+test "a marketer supplies the table, and only staff can read it" {
+  with_server(() => {
+    office = open_office()
+    expect office.editor.get("/companies").body == table_json(market())
+    expect office.editor.put("/companies", table_json([])).status() == 403
+    expect sign_up("sam").get("/companies").status() == 403
+
+    expect office.marketer.put("/companies", table_json(market()[..2])).int_at("companies") == 2
+    expect office.marketer.get("/companies").body == table_json(market()[..2])
+  })
+}
+
+test "a table with a bad or a repeated row is refused whole" {
+  with_server(() => {
+    marketer = open_office().marketer
+    good = table_json(market())
+    for (from, to, field) in [
+      (`"staff":700`, `"staff":0`, "companies[1].staff"),
+      (`["shipping","transport"]`, `[]`, "companies[4].industry"),
+      (`"Spain"`, `" Spain"`, "companies[2].region[0]"),
+      (`"id":"keel"`, `"id":"a/b"`, "companies[4].id"),
+      (`"id":"keel"`, `"id":"fjord"`, "companies[4]"),
+    ] {
+      reply = marketer.put("/companies", good.replace(from, to))
+      expect reply.status() == 400 and reply.text_at("field") == field
+    }
+
+    expect marketer.get("/companies").body == good
+  })
+}
