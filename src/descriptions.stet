@@ -1,0 +1,57 @@
+// What a piece says about a customer, and how many companies that could be.
+import json { Json }
+import ./companies { Company, Label }
+
+// A range of staff numbers that includes both ends. With no `max`, it has no upper end.
+pub data Band { min: Int, max: Int? }
+
+// The structured details in one piece. A detail that's none is left unsaid.
+pub data Description { industry: Label? = none, region: Label? = none, size: Band? = none }
+pub Description is Json
+
+// A label fits every company that lists it, at any level, since a reader sees only the word.
+pub fn label_fits(label: Label?, labels: [Label]) -> Bool {
+  if label is some(word) { labels.has(word) } else { true }
+}
+
+pub fn band_fits(size: Band?, staff: Int) -> Bool {
+  some(band) = size else return true
+  band.min <= staff and (if band.max is some(most) { staff <= most } else { true })
+}
+
+// Whether everything that this says is true of `company`.
+pub fn Description.fits(self, company: Company) -> Bool {
+  // The other claims are worded with this function, so this one spells it out.
+  claim result
+    == ((if @industry is some(industry) { company.industry.has(industry) })
+      and (if @region is some(region) { company.region.has(region) })
+      and (if @size is some(band) { company.staff >= band.min })
+      and (if @size?.max is some(most) { company.staff <= most }))
+
+  band_fits(@size, company.staff)
+    and label_fits(@industry, company.industry)
+    and label_fits(@region, company.region)
+}
+
+// The number of companies that a reader of all of `pieces` can't tell apart.
+pub spec fn crowd(companies: [Company], pieces: [Description]) -> Int {
+  companies.count(company => every piece in pieces { piece.fits(company) })
+}
+
+pub fn count_matches(companies: [Company], pieces: [Description]) -> Int {
+  claim result == crowd(companies, pieces)
+
+  companies.count(company => pieces.all(piece => piece.fits(company)))
+}
+
+// ## Wording
+
+pub fn Description.industry_words(self) -> Text { @industry else "an undisclosed industry" }
+pub fn Description.region_words(self) -> Text { @region else "an undisclosed region" }
+
+pub fn Description.size_words(self) -> Text {
+  band = @size else return "an undisclosed number of staff"
+  most = band.max else return "{band.min.with_commas()} or more staff"
+  if band.min <= 1 { return "fewer than {(most + 1).with_commas()} staff" }
+  "{band.min.with_commas()} to {most.with_commas()} staff"
+}
