@@ -1,0 +1,112 @@
+// A marketer's draft, and how its slots are filled. The slots are {industry}, {region}, {size} and
+// {result:NAME}, and a brace that's meant as itself is doubled.
+import error
+import json { Json }
+import unicode
+import ./descriptions { Description }
+import ./rounding { Figure, Rounded }
+import ./search { Wanted }
+
+pub type Title = Text where not it.is_blank() and it.size <= 300, "must be 1 to 300 bytes"
+pub type Body = Text where not it.is_blank() and it.size <= 50_000, "must be 1 to 50,000 bytes"
+pub type ResultName = Text where 1 <= it.size <= 64, "must be 1 to 64 bytes"
+pub type Results = Map<ResultName, Figure> where it.size <= 100, "must have at most 100 results"
+
+pub data Draft { title: Title, body: Body, results: Results = Map() }
+pub Draft is Json
+
+// The words that a reader gets.
+pub data Wording { title: Text, body: Text }
+
+type Part = prose(Text) | industry | region | size | figure(Rounded)
+
+// A draft that has been split at its slots. It has neither the exact results nor their names, so
+// filling it can't show them.
+pub type Template { title: List<Part>, body: List<Part> }
+
+// Fails with a 400 if a slot is misspelled, since it would otherwise be published as it stands.
+pub fn Draft.template(self) -> Template {
+  Template {
+    title: parse(@title, @results) catch e { fail error.with_field(e, "title") },
+    body: parse(@body, @results) catch e { fail error.with_field(e, "body") },
+  }
+}
+
+fn parse(text: Str, results: Results) -> List<Part> {
+  var parts = List<Part>(), rest = text
+  while rest.find_in(braces) is some(at) {
+    parts.push(:prose(rest[..at]))
+    rest = rest[at..]
+    if rest.starts_with(`{{`) or rest.starts_with("}}") {
+      parts.push(:prose(rest[..1]))
+      rest = rest[2..]
+    } else if rest.starts_with(`{`) and rest.find('}') is some(end) {
+      parts.push(slot(rest[1..end], results))
+      rest = rest[end + 1..]
+    } else {
+      fail error.bad_request("has a brace that isn't part of a slot", code: "bad_slot")
+    }
+  }
+
+  parts.push(:prose(rest))
+  parts
+}
+
+const braces = ascii_set(`{}`)
+
+fn slot(name: Str, results: Results) -> Part {
+  if name.strip_prefix("result:") is some(key) {
+    figure = results.get(key)
+      else fail error.bad_request("has a slot for a result that isn't given", code: "bad_slot")
+    return :figure(figure.rounded())
+  }
+
+  match name {
+    "industry" => :industry
+    "region" => :region
+    "size" => :size
+    else => fail error.bad_request("has a slot of an unknown kind", code: "bad_slot")
+  }
+}
+
+pub fn Template.wanted(self) -> Wanted {
+  parts = @title + @body
+  Wanted { industry: parts.has(:industry), region: parts.has(:region), size: parts.has(:size) }
+}
+
+pub fn Template.fill(self, description: Description) -> Wording {
+  Wording { title: fill_parts(@title, description), body: fill_parts(@body, description) }
+}
+
+fn fill_parts(parts: [Part], description: Description) -> Text {
+  var text = ""
+  for part in parts {
+    match part {
+      :prose(words) => text.add(words)
+      :industry => text.add(description.industry_words())
+      :region => text.add(description.region_words())
+      :size => text.add(description.size_words())
+      :figure(rounded) => text.add(rounded.words())
+    }
+  }
+
+  text
+}
+
+// Whether the prose has one of `names` as whole words, whatever their case and punctuation.
+pub fn Template.mentions(self, names: [Text]) -> Bool {
+  var prose = ""
+  for part in @title + @body {
+    if part is :prose(words) { prose.add("{words} ") }
+  }
+
+  searched = spaced_words(prose)
+  names.map(name => spaced_words(name)).any(name => not name.is_blank() and searched.contains(name))
+}
+
+// The words of `text` in lower case, with one space around each.
+fn spaced_words(text: Str) -> Text {
+  key = unicode.name_key(unicode.nfkc(text))
+  words = unicode.split_where(key, c => not unicode.is_letter(c) and not unicode.is_digit(c))
+  " {words.filter(word => not word.is_empty()).join(" ")} "
+}

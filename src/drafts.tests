@@ -1,0 +1,52 @@
+import ./descriptions { Band }
+
+fn draft(body: Body) -> Draft {
+  Draft { title: "A story", body, results: Map.of_pairs([("saved", Figure { value: 43.7 })]) }
+}
+
+fn filled(body: Body, description: Description = Description {}) -> Text {
+  draft(body).template().fill(description).body
+}
+
+const every_slot: Body = `In {industry}, in {region}, with {size}, it saved {result:saved}%.`
+
+test "each slot is filled from the description or a rounded result" {
+  description = Description {
+    industry: "insurance",
+    region: "Europe",
+    size: Band { min: 500, max: 999 },
+  }
+
+  expect filled(every_slot, description)
+    == "In insurance, in Europe, with 500 to 999 staff, it saved 40 to 50%."
+  expect filled(`{industry} / {region}`) == "an undisclosed industry / an undisclosed region"
+}
+
+test "a label that looks like a slot isn't filled again" {
+  expect filled(`{region}`, Description { region: `{result:saved}` }) == `{result:saved}`
+}
+
+test "a draft wants just the details that its title and body have slots for" {
+  expect draft(every_slot).template().wanted()
+    == Wanted { industry: true, region: true, size: true }
+  expect Draft { title: `From {region}`, body: `{{size}}` }.template().wanted()
+    == Wanted { region: true }
+}
+
+test "a misspelled slot is refused" {
+  body: Body = each(`{name}`, `{Region}`, `{}`, `{size`, "size}", `{a{size}`, `{result:lost}`, `é{`)
+  expect draft(body).template() fails error.Error { status: 400, .. }
+}
+
+test "any prose comes through unchanged once its braces are doubled" (prose: Text) {
+  body = Body.of("a{prose.replace(`{`, `{{`).replace("}", "}}")}") else return
+  expect filled(body) == "a{prose}"
+}
+
+test "a name is found as whole words, however it's spelled" {
+  names: List<Text> = ["Ås & Co", "?!"]
+  expect draft(each("At ÅS & CO's office", "a\u{30a}s\nco")).template().mentions(names)
+  expect Draft { title: "Ås & Co", body: "Hello" }.template().mentions(names)
+  expect not draft(each("Ås & Company", "Gås & Co", "?!")).template().mentions(names)
+  expect not draft(every_slot).template().mentions(["Size", "Saved 40"])
+}
