@@ -2,12 +2,14 @@
 // caller themselves.
 part of state
 
-pub type Action = see_table | supply_table
+pub type Action = see_table | supply_table | see_customers | add_customer | set_minimum
 
 table may(role: Role, action: Action) -> Bool {
-  :marketer | :see_table or :supply_table => true
-  :editor   | :see_table                  => true
-  _         | _                           => false
+  _                    | :see_customers                 => true
+  :marketer or :editor | :see_table                     => true
+  :marketer            | :supply_table or :add_customer => true
+  :representative(_)   | :set_minimum                   => true
+  _                    | _                              => false
 }
 
 // A caller whose role allows an action. Only this module can make one.
@@ -25,10 +27,48 @@ fn State.admit(self, member_id: Str, action: Action) -> Viewer {
   fail error.forbidden("your role doesn't allow that", code: "not_allowed")
 }
 
+// Staff work with every customer, and a representative with their own.
+fn Viewer.works_with(self, customer_id: Str) -> Bool {
+  match @role {
+    :marketer | :editor => true
+    :representative(own) => own == customer_id
+  }
+}
+
+// ## People
+
+pub fn State.may_be_represented(self, _admin: http.Staff<Text>, customer_id: Str) -> Bool {
+  @customers.has(customer_id)
+}
+
+// Everyone who has a role, by member id.
+pub fn State.role_page(self, _admin: http.Staff<Text>, paging: Paging) -> store.Page<(Text, Role)> {
+  @roles.all().page<(Text, Role)>(paging.from, paging.limit, (id, role) => (id, role))
+}
+
 pub fn State.own_role(self, caller: http.SignedIn<Text>) -> Role? { @roles.get(caller.id) }
+
+// ## Companies and customers
 
 pub fn State.company_table(self, viewer: Viewer) -> Frozen<List<Company>> {
   require may(viewer.role, :see_table)
 
   @companies()
+}
+
+pub fn State.find_customer(self, viewer: Viewer, id: Str) -> Customer? {
+  claim if result is not none and viewer.role is :representative(own) { id == own }
+
+  if viewer.works_with(id) { @customers.get(id) } else { none }
+}
+
+// Someone else's customer gets 404, as if it didn't exist.
+pub fn State.customer(self, viewer: Viewer, id: Str) -> Customer {
+  error.found(@find_customer(viewer, id))
+}
+
+pub fn State.customer_page(self, viewer: Viewer, paging: Paging) -> store.Page<(Text, Customer)> {
+  @customers.all().page<(Text, Customer)>(paging.from, paging.limit, (id, customer) => {
+    if viewer.works_with(id) { (id, customer) } else { none }
+  })
 }

@@ -11,6 +11,7 @@ import server/http
 import server/members
 import server/saved_state
 import ./accounts
+import ./customer_routes
 import ./people
 import ./state { admin_level, database }
 import ./table_routes
@@ -19,6 +20,7 @@ fn add_routes(edit router: http.Router<Text>) {
   accounts.add_routes(edit router)
   people.add_routes(edit router)
   table_routes.add_routes(edit router)
+  customer_routes.add_routes(edit router)
   router.health("/healthz", () => true)
 }
 

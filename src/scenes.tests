@@ -39,3 +39,14 @@ pub fn open_office() -> Office {
   expect marketer.put("/companies", table_json(market())).status() == 200
   Office { admin, marketer, editor: appoint(admin, "edda", editor_role) }
 }
+
+pub fn representative_role(customer: Str) -> Text {
+  json.object().object("role", json.object().put("representative", customer)).finish()
+}
+
+// Makes a company a customer, and returns its representative.
+pub fn Office.add_customer(self, id: Str, minimum: Int) -> TestClient {
+  new = json.object().put("id", id).put("minimum_matches", minimum).finish()
+  expect @marketer.post("/customers", new).status() == 201
+  appoint(@admin, "{id}-rep", representative_role(id))
+}

@@ -7,13 +7,15 @@ import json { Json }
 import server/http
 import server/saved_state { Tx }
 import server/store
-import ./companies { Company }
+import ./companies { Company, CompanyId }
+import ./customers { Customer }
+import ./paging { Paging }
 
 // The admin's level in server/members. It's apart from `Role`, and only lets them hand roles out.
 pub const admin_level = 1
 
 // A person has one role at most, so nobody can take two steps of a release alone.
-pub type Role = marketer | editor
+pub type Role = marketer | editor | representative(CompanyId)
 pub Role is Json
 
 // The company table is one row, since it's always replaced and searched as a whole.
@@ -22,6 +24,7 @@ const current = "current"
 pub type State {
   roles: store.Table<Text, Role> = store.Table(),                    // by member id
   tables: store.Table<Text, Frozen<List<Company>>> = store.Table(),  // under `current` alone
+  customers: store.Table<Text, Customer> = store.Table(),            // by company id
 }
 
 pub State is store.Tables
@@ -34,7 +37,7 @@ pub State is saved_state.Stored {
   // This runs after every change, whichever route made it. If a rule is broken, nothing is saved.
   fn rules(before: State, after: State, edit tx: Tx) {
     // A new table won't compile until it's listed here.
-    State { roles, tables } = after
+    State { roles, tables, customers } = after
     author = before.roles.get(tx.user_id)
 
     roles_come_from_admin = roles.all_changes(before.roles, (id, _, role) => {
@@ -45,7 +48,23 @@ pub State is saved_state.Stored {
 
     table_is_marketers = tables.all_changes(before.tables, (_, _, _) => author == :marketer)
     tx.guard_rule("only a marketer supplies the table", table_is_marketers)
+
+    number_is_customers = customers.all_changes(before.customers, (id, was, now) => {
+      was is none or was?.minimum == now?.minimum or represents(author, id)
+    })
+
+    tx.guard_rule("only a customer's representative changes its number", number_is_customers)
+
+    tx.guard_rule(
+      "there are at most 10,000 customers",
+      customers.size() <= 10_000,
+      message: "There are too many customers.",
+    )
   }
+}
+
+fn represents(role: Role?, customer_id: Str) -> Bool {
+  role is some(:representative(own)) and own == customer_id
 }
 
 fn State.companies(self) -> Frozen<List<Company>> { @tables.get(current) else Frozen.of([]) }
@@ -54,7 +73,10 @@ fn State.companies(self) -> Frozen<List<Company>> { @tables.get(current) else Fr
 
 pub fn State.put_role(edit self, member_id: Str, take role: Role) { @roles.put(member_id, role) }
 
+pub fn State.remove_role(edit self, member_id: Str) { @roles.remove(member_id) }
 pub fn State.put_table(edit self, take rows: Frozen<List<Company>>) { @tables.put(current, rows) }
+
+pub fn State.put_customer(edit self, id: Str, take row: Customer) { @customers.put(id, row) }
 
 // The library calls this as the member who has left.
 pub fn State.remove_member(edit self, edit tx: Tx, _member_id: Str) { @roles.remove(tx.user_id) }

@@ -11,11 +11,16 @@ fn refusal(before: State, user_id: Str, make_edit: fn(edit State)) -> Text? {
   tx.broken_rule.map(rule => "{rule.text()}")
 }
 
+const fjord = Customer { name: "fjord Group", minimum: 3 }
+
 fn staffed() -> State {
   var state = State {}
   state.put_role("mia", :marketer)
   state.put_role("ed", :editor)
   state.put_table(Frozen.of(market()))
+  state.put_role("rita", :representative("fjord"))
+  state.put_role("rolf", :representative("birch"))
+  state.put_customer("fjord", fjord)
   state
 }
 
@@ -31,4 +36,24 @@ test "only a marketer supplies the table" {
   expect refusal(staffed(), "mia", state => state.put_table(Frozen.of([]))) is none
   expect refusal(staffed(), each("ed", "admin", ""), state => state.put_table(Frozen.of([])))
     == "only a marketer supplies the table"
+}
+
+fn lower_minimum(edit state: State) {
+  state.put_customer("fjord", Customer { ..fjord, minimum: 2 })
+}
+
+test "only a customer's representative changes its number" {
+  expect refusal(staffed(), "rita", lower_minimum) is none
+  expect refusal(staffed(), each("mia", "ed", "rolf", "admin"), lower_minimum)
+    == "only a customer's representative changes its number"
+}
+
+fn add_customers(edit state: State, count: Int) {
+  for i in 0..count { state.put_customer("{i}", fjord) }
+}
+
+test "there are at most 10,000 customers" {
+  expect refusal(staffed(), "mia", state => add_customers(edit state, 9_999)) is none
+  expect refusal(staffed(), "mia", state => add_customers(edit state, 10_000))
+    == "There are too many customers."
 }

@@ -1,0 +1,50 @@
+import server/scenarios
+import ./scenes { open_office, role_path, with_server }
+
+with scenarios
+
+test "a company in the table becomes a customer once" {
+  with_server(() => {
+    marketer = open_office().marketer
+    fjord = `{"id":"fjord","minimum_matches":3}`
+    expect marketer.post("/customers", fjord.replace("3", "1")).status() == 400
+    expect marketer.post("/customers", fjord).text_at("name") == "fjord Group"
+    expect marketer.post("/customers", fjord).text_at("error") == "already_a_customer"
+    expect marketer.post("/customers", fjord.replace("fjord", "x")).text_at("error")
+      == "not_in_table"
+  })
+}
+
+test "only a customer's own representative changes its number" {
+  with_server(() => {
+    office = open_office()
+    (rita, rolf) = (office.add_customer("fjord", 3), office.add_customer("birch", 3))
+    (path, five) = ("/customers/fjord/minimum", `{"minimum_matches":5}`)
+    for staff in [office.marketer, office.editor, office.admin] {
+      expect staff.put(path, five).status() == 403
+    }
+
+    expect rolf.put(path, five).status() == 404
+    expect rita.put(path, five).status() == 200
+    expect office.editor.get("/customers/fjord").int_at("minimum_matches") == 5
+  })
+}
+
+test "a representative sees their own customer, until they're dismissed" {
+  with_server(() => {
+    office = open_office()
+    (rita, _) = (office.add_customer("fjord", 3), office.add_customer("birch", 3))
+    first = office.editor.get("/customers?limit=1")
+    expect first.text_at("customers.0.id") == "birch"
+    expect office.editor.get("/customers?from={first.text_at("next")}").text_at("customers.0.id")
+      == "fjord"
+
+    own = rita.get("/customers")
+    expect own.int_at("customers.size") == 1 and own.text_at("customers.0.id") == "fjord"
+    expect rita.get("/customers/birch").status() == 404
+    expect rita.get("/companies").status() == 403
+
+    expect office.admin.delete(role_path(rita)).status() == 204
+    expect rita.get("/customers/fjord").status() == 403
+  })
+}
