@@ -2,14 +2,21 @@
 // caller themselves.
 part of state
 
-pub type Action = see_table | supply_table | see_customers | add_customer | set_minimum
+pub type Action =
+  | see_table
+  | supply_table
+  | see_customers
+  | add_customer
+  | set_minimum
+  | see_stories
+  | draft
 
 table may(role: Role, action: Action) -> Bool {
-  _                    | :see_customers                 => true
-  :marketer or :editor | :see_table                     => true
-  :marketer            | :supply_table or :add_customer => true
-  :representative(_)   | :set_minimum                   => true
-  _                    | _                              => false
+  _                    | :see_customers or :see_stories           => true
+  :marketer or :editor | :see_table                               => true
+  :marketer            | :supply_table or :add_customer or :draft => true
+  :representative(_)   | :set_minimum                             => true
+  _                    | _                                        => false
 }
 
 // A caller whose role allows an action. Only this module can make one.
@@ -70,5 +77,34 @@ pub fn State.customer(self, viewer: Viewer, id: Str) -> Customer {
 pub fn State.customer_page(self, viewer: Viewer, paging: Paging) -> store.Page<(Text, Customer)> {
   @customers.all().page<(Text, Customer)>(paging.from, paging.limit, (id, customer) => {
     if viewer.works_with(id) { (id, customer) } else { none }
+  })
+}
+
+// ## Stories
+
+// A representative doesn't see a story while it's still being drafted.
+fn Viewer.sees(self, story: Story) -> Bool {
+  @works_with(story.customer) and not (@role is :representative(_) and story.stage is :draft)
+}
+
+pub fn State.story(self, viewer: Viewer, id: Str) -> Story {
+  claim if succeeds and viewer.role is :representative(own) {
+    result.customer == own and result.stage is not :draft
+  }
+
+  if @stories.get(id) is some(story) and viewer.sees(story) { return story }
+  fail error.not_found()
+}
+
+pub fn State.story_page(
+  self,
+  viewer: Viewer,
+  customer_id: Str,
+  paging: Paging,
+) -> store.Page<(Text, Story)> {
+  _ = @customer(viewer, customer_id)
+  rows = @stories.all_with_key(it => it.customer, customer_id)
+  rows.page<(Text, Story)>(paging.from, paging.limit, (id, story) => {
+    if viewer.sees(story) { (id, story) } else { none }
   })
 }

@@ -14,6 +14,7 @@ import ./accounts
 import ./customer_routes
 import ./people
 import ./state { admin_level, database }
+import ./story_routes
 import ./table_routes
 
 fn add_routes(edit router: http.Router<Text>) {
@@ -21,6 +22,7 @@ fn add_routes(edit router: http.Router<Text>) {
   people.add_routes(edit router)
   table_routes.add_routes(edit router)
   customer_routes.add_routes(edit router)
+  story_routes.add_routes(edit router)
   router.health("/healthz", () => true)
 }
 

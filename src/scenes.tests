@@ -50,3 +50,14 @@ pub fn Office.add_customer(self, id: Str, minimum: Int) -> TestClient {
   expect @marketer.post("/customers", new).status() == 201
   appoint(@admin, "{id}-rep", representative_role(id))
 }
+
+// A draft with one result, which is called `saved`.
+pub fn draft_json(body: Str) -> Text {
+  results = json.object().object("saved", json.object().put("value", 43.7))
+  json.object().put("title", "A story").put("body", body).object("results", results).finish()
+}
+
+// Saves a draft, and returns the story's path.
+pub fn Office.draft(self, customer: Str, body: Str) -> Text {
+  "/stories/{@marketer.post("/customers/{customer}/stories", draft_json(body)).text_at("id")}"
+}

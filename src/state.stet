@@ -10,6 +10,7 @@ import server/store
 import ./companies { Company, CompanyId }
 import ./customers { Customer }
 import ./paging { Paging }
+import ./stories { Story }
 
 // The admin's level in server/members. It's apart from `Role`, and only lets them hand roles out.
 pub const admin_level = 1
@@ -18,6 +19,12 @@ pub const admin_level = 1
 pub type Role = marketer | editor | representative(CompanyId)
 pub Role is Json
 
+pub data StoryIndexes { customer: store.Index<Text> }
+
+pub StoryIndexes is store.Indexes<Text, Story> {
+  fn add_keys(edit self, _id: Text, story: Story) { @customer.add(story.customer) }
+}
+
 // The company table is one row, since it's always replaced and searched as a whole.
 const current = "current"
 
@@ -25,6 +32,7 @@ pub type State {
   roles: store.Table<Text, Role> = store.Table(),                    // by member id
   tables: store.Table<Text, Frozen<List<Company>>> = store.Table(),  // under `current` alone
   customers: store.Table<Text, Customer> = store.Table(),            // by company id
+  stories: store.Table<Text, Story, store.InMemory, StoryIndexes> = store.Table(),
 }
 
 pub State is store.Tables
@@ -37,7 +45,7 @@ pub State is saved_state.Stored {
   // This runs after every change, whichever route made it. If a rule is broken, nothing is saved.
   fn rules(before: State, after: State, edit tx: Tx) {
     // A new table won't compile until it's listed here.
-    State { roles, tables, customers } = after
+    State { roles, tables, customers, stories } = after
     author = before.roles.get(tx.user_id)
 
     roles_come_from_admin = roles.all_changes(before.roles, (id, _, role) => {
@@ -60,6 +68,18 @@ pub State is saved_state.Stored {
       customers.size() <= 10_000,
       message: "There are too many customers.",
     )
+
+    within_quota = stories.all_new_values(
+      before.stories,
+      story => story.customer,
+      id => { stories.count_by(it => it.customer, id) <= 500 },
+    )
+
+    tx.guard_rule(
+      "a customer has at most 500 stories",
+      within_quota,
+      message: "This customer has too many stories.",
+    )
   }
 }
 
@@ -77,6 +97,9 @@ pub fn State.remove_role(edit self, member_id: Str) { @roles.remove(member_id) }
 pub fn State.put_table(edit self, take rows: Frozen<List<Company>>) { @tables.put(current, rows) }
 
 pub fn State.put_customer(edit self, id: Str, take row: Customer) { @customers.put(id, row) }
+pub fn State.add_story(edit self, id: Str, take story: Story) { @stories.insert(id, story) }
+pub fn State.put_story(edit self, id: Str, take story: Story) { @stories.put(id, story) }
+pub fn State.remove_story(edit self, id: Str) { @stories.remove(id) }
 
 // The library calls this as the member who has left.
 pub fn State.remove_member(edit self, edit tx: Tx, _member_id: Str) { @roles.remove(tx.user_id) }

@@ -1,5 +1,6 @@
 // These tests break each rule in `State.rules` on purpose. The routes never do, so nothing else
 // would notice if a rule were weakened or removed.
+import ./drafts { Draft }
 import ./samples { market }
 
 // Returns the name of a rule that refuses this edit by `user_id`, or none if it's allowed.
@@ -56,4 +57,16 @@ test "there are at most 10,000 customers" {
   expect refusal(staffed(), "mia", state => add_customers(edit state, 9_999)) is none
   expect refusal(staffed(), "mia", state => add_customers(edit state, 10_000))
     == "There are too many customers."
+}
+
+const drafted = Story { customer: "fjord", draft: Draft { title: "A story", body: `In {region}` } }
+
+fn add_stories(edit state: State, count: Int) {
+  for i in 0..count { state.add_story("{i}", drafted) }
+}
+
+test "a customer has at most 500 stories" {
+  expect refusal(staffed(), "mia", state => add_stories(edit state, 500)) is none
+  expect refusal(staffed(), "mia", state => add_stories(edit state, 501))
+    == "This customer has too many stories."
 }

@@ -1,0 +1,25 @@
+// A story, and the stages that it goes through.
+import ./descriptions { Description }
+import ./drafts { Draft, Wording }
+
+// The words that would be published. Each preview has a new id, so that whoever acts on one can
+// name the very words that they read.
+pub data Preview { id: Text, description: Description, wording: Wording }
+
+pub type Stage = draft | previewed(Preview)
+
+pub data Story { customer: Text, draft: Draft, stage: Stage = :draft }
+
+pub fn Story.preview(self) -> Preview? {
+  match @stage {
+    :draft => none
+    :previewed(preview) => preview
+  }
+}
+
+pub fn Story.status(self) -> Text {
+  match @stage {
+    :draft => "draft"
+    :previewed(_) => "previewed"
+  }
+}

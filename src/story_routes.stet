@@ -1,0 +1,118 @@
+// The routes that take a story from a draft to its release.
+import error
+import json { Json }
+import server/http { Created, Reply, Request, Response, SignedIn }
+import server/verbs { Verbs }
+import ./descriptions { Description }
+import ./drafts { Draft }
+import ./paging { Paging }
+import ./search { best_description }
+import ./state { database }
+import ./stories { Preview, Story }
+
+pub fn add_routes(edit router: http.Router<Text>) {
+  router.read("GET /customers/:company/stories", list)
+  router.read("GET /stories/:id", show)
+  router.write("DELETE /stories/:id", delete)
+  router.write("POST /stories/:id/preview", make_preview)
+
+  // The longest draft fits even if JSON escapes all of it.
+  router.with(http.Options { max_body: 512 << 10 }, group => {
+    group.write("POST /customers/:company/stories", create)
+    group.write("PUT /stories/:id", revise)
+  })
+}
+
+// ## Reading
+
+data PreviewView { id: Text, title: Text, body: Text, description: Description }
+data StoryView { id: Text, customer: Text, status: Text, draft: Draft, preview: PreviewView? }
+StoryView is Json
+
+fn view(id: Str, story: Story) -> StoryView {
+  preview = story.preview().map(Preview { id: preview_id, description, wording } => {
+    PreviewView { id: preview_id, title: wording.title, body: wording.body, description }
+  })
+
+  StoryView { id, customer: story.customer, status: story.status(), draft: story.draft, preview }
+}
+
+fn show(caller: SignedIn<Text>, request: Request, id: Str) -> StoryView {
+  database.read(request, state => view(id, state.story(state.viewer(caller, :see_stories), id)))
+}
+
+data Summary is Json { id: Text, title: Text, status: Text }
+data StoryList { stories: List<Summary>, next: Text? }
+StoryList is Json { writes_null = true }
+
+fn list(caller: SignedIn<Text>, request: Request, company: Str, paging: Paging) -> StoryList {
+  database.read(request, state => {
+    page = state.story_page(state.viewer(caller, :see_stories), company, paging)
+    stories = page.items.map(((id, story)) => Summary {
+      id,
+      title: story.draft.title,
+      status: story.status(),
+    })
+
+    StoryList { stories, next: page.next }
+  })
+}
+
+// ## Drafting
+
+// allow(mass-assignment): a marketer writes every field of a draft.
+fn create(caller: SignedIn<Text>, request: Request, company: Str, draft: Draft) -> Response {
+  database.write(request, caller, (state, tx) => {
+    _ = state.customer(state.writer(tx, :draft), company)
+    _ = draft.template()
+    (id, story) = (tx.new_id(), Story { customer: company, draft })
+    state.add_story(id, story)
+    Created(view(id, story)).respond()
+  })
+}
+
+// allow(mass-assignment): a marketer writes every field of a draft.
+fn revise(caller: SignedIn<Text>, request: Request, id: Str, draft: Draft) -> Response {
+  database.write(request, caller, (state, tx) => {
+    var story = state.story(state.writer(tx, :draft), id)
+    _ = draft.template()
+    story.draft = draft
+    story.stage = :draft
+    state.put_story(id, story)
+    http.json_of(200, view(id, story))
+  })
+}
+
+fn delete(caller: SignedIn<Text>, request: Request, id: Str) -> Response {
+  database.write(request, caller, (state, tx) => {
+    _ = state.story(state.writer(tx, :draft), id)
+    state.remove_story(id)
+    http.empty(204)
+  })
+}
+
+fn make_preview(caller: SignedIn<Text>, request: Request, id: Str) -> Response {
+  database.write(request, caller, (state, tx) => {
+    viewer = state.writer(tx, :draft)
+    var story = state.story(viewer, id)
+    (customer, rows) = (state.customer(viewer, story.customer), state.company_table(viewer))
+    company = rows.value.first_where(company => company.id == story.customer)
+      else fail error.conflict("the customer is no longer in the table", code: "not_in_table")
+
+    template = story.draft.template()
+    if template.mentions([customer.name]) {
+      fail error.conflict("the draft has the customer's name in it", code: "names_customer")
+    }
+
+    description = best_description(rows.value, [], customer.minimum, company, template.wanted())
+      else fail error.conflict(
+        "too few companies in the table would match",
+        code: "too_few_matches",
+      )
+
+    wording = template.fill(description)
+    story.stage = :previewed(Preview { id: tx.new_id(), description, wording })
+    state.put_story(id, story)
+    http.json_of(200, view(id, story))
+  })
+}

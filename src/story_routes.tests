@@ -1,0 +1,60 @@
+import server/scenarios
+import ./samples { market }
+import ./scenes { draft_json, open_office, table_json, with_server }
+
+with scenarios
+
+const full_body = `A firm in {industry}, in {region}, with {size}, saved {result:saved}%.`
+
+test "a preview fills the slots with a description that's broad enough" {
+  with_server(() => {
+    office = open_office()
+    rita = office.add_customer("fjord", 4)
+    story = office.draft("fjord", full_body)
+    expect rita.get(story).status() == 404
+    expect rita.get("/customers/fjord/stories").int_at("stories.size") == 0
+
+    expect office.marketer.post("{story}/preview", "").status() == 200
+    expect rita.get(story).text_at("preview.body")
+      == "A firm in financial services, in the Nordics, with 500 to 999 staff, saved 40 to 50%."
+    expect rita.get("/customers/fjord/stories").text_at("stories.0.status") == "previewed"
+
+    rolf = office.add_customer("birch", 2)
+    expect rolf.get(story).status() == 404 and rolf.get("/customers/fjord/stories").status() == 404
+  })
+}
+
+test "only a marketer writes, revises or deletes a draft" {
+  with_server(() => {
+    office = open_office()
+    rita = office.add_customer("fjord", 3)
+    story = office.draft("fjord", full_body)
+    _ = office.marketer.post("{story}/preview", "")
+    for other in [rita, office.editor, office.admin] {
+      expect other.post("/customers/fjord/stories", draft_json("a")).status() == 403
+      expect other.put(story, draft_json("a")).status() == 403
+      expect other.post("{story}/preview", "").status() == 403
+      expect other.delete(story).status() == 403
+    }
+
+    expect office.marketer.put(story, draft_json(`{typo}`)).text_at("field") == "body"
+    expect office.marketer.put(story, draft_json("a")).text_at("status") == "draft"
+    expect office.marketer.delete(story).status() == 204
+    expect office.marketer.get(story).status() == 404
+  })
+}
+
+test "there's no preview that names the customer, or that the table can't hide" {
+  with_server(() => {
+    office = open_office()
+    _ = office.add_customer("fjord", 3)
+    named = office.draft("fjord", "It's FJORD GROUP's story.")
+    expect office.marketer.post("{named}/preview", "").text_at("error") == "names_customer"
+
+    story = office.draft("fjord", full_body)
+    _ = office.marketer.put("/companies", table_json(market()[..2]))
+    expect office.marketer.post("{story}/preview", "").text_at("error") == "too_few_matches"
+    _ = office.marketer.put("/companies", table_json(market()[1..]))
+    expect office.marketer.post("{story}/preview", "").text_at("error") == "not_in_table"
+  })
+}
