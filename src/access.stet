@@ -10,12 +10,13 @@ pub type Action =
   | set_minimum
   | see_stories
   | draft
+  | approve
 
 table may(role: Role, action: Action) -> Bool {
   _                    | :see_customers or :see_stories           => true
   :marketer or :editor | :see_table                               => true
   :marketer            | :supply_table or :add_customer or :draft => true
-  :representative(_)   | :set_minimum                             => true
+  :representative(_)   | :set_minimum or :approve                 => true
   _                    | _                                        => false
 }
 

@@ -13,6 +13,7 @@ import server/saved_state
 import ./accounts
 import ./customer_routes
 import ./people
+import ./release_routes
 import ./state { admin_level, database }
 import ./story_routes
 import ./table_routes
@@ -23,6 +24,7 @@ fn add_routes(edit router: http.Router<Text>) {
   table_routes.add_routes(edit router)
   customer_routes.add_routes(edit router)
   story_routes.add_routes(edit router)
+  release_routes.add_routes(edit router)
   router.health("/healthz", () => true)
 }
 

@@ -1,6 +1,6 @@
 // Helpers for the tests that run the real server on a simulated network, disk and clock.
 import json
-import server/scenarios { TestClient, anonymous, as_user }
+import server/scenarios { Reply, TestClient, anonymous, as_user }
 import ./companies { Company }
 import ./main
 import ./samples { market }
@@ -61,3 +61,13 @@ pub fn draft_json(body: Str) -> Text {
 pub fn Office.draft(self, customer: Str, body: Str) -> Text {
   "/stories/{@marketer.post("/customers/{customer}/stories", draft_json(body)).text_at("id")}"
 }
+
+// A story's path, and a request body that names its preview.
+pub data Piece { path: Text, preview: Text }
+
+pub fn Office.preview(self, path: Str) -> Piece {
+  id = @marketer.post("{path}/preview", "").text_at("preview.id")
+  Piece { path, preview: json.object().put("preview", id).finish() }
+}
+
+pub fn Piece.approve(self, by: TestClient) -> Reply { by.post("{@path}/approval", @preview) }

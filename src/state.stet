@@ -63,6 +63,15 @@ pub State is saved_state.Stored {
 
     tx.guard_rule("only a customer's representative changes its number", number_is_customers)
 
+    approval_is_customers = stories.all_changes(before.stories, (_, was, now) => {
+      some(Story { customer, stage: :approved(approval), .. }) = now else return true
+      approval.by == tx.user_id
+        and represents(author, customer)
+        and was?.preview() == approval.preview
+    })
+
+    tx.guard_rule("only a customer's representative approves its previews", approval_is_customers)
+
     tx.guard_rule(
       "there are at most 10,000 customers",
       customers.size() <= 10_000,

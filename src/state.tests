@@ -1,7 +1,9 @@
 // These tests break each rule in `State.rules` on purpose. The routes never do, so nothing else
 // would notice if a rule were weakened or removed.
-import ./drafts { Draft }
+import ./descriptions { Description }
+import ./drafts { Draft, Wording }
 import ./samples { market }
+import ./stories { Approval, Preview, Stage }
 
 // Returns the name of a rule that refuses this edit by `user_id`, or none if it's allowed.
 fn refusal(before: State, user_id: Str, make_edit: fn(edit State)) -> Text? {
@@ -69,4 +71,37 @@ test "a customer has at most 500 stories" {
   expect refusal(staffed(), "mia", state => add_stories(edit state, 500)) is none
   expect refusal(staffed(), "mia", state => add_stories(edit state, 501))
     == "This customer has too many stories."
+}
+
+fn preview_of(description: Description) -> Preview {
+  Preview { id: "p", description, wording: Wording { title: "A story", body: "Some words" } }
+}
+
+const norwegian = preview_of(Description { region: "Norway" })
+
+fn set_stage(edit state: State, take stage: Stage) {
+  state.put_story("s", Story { ..drafted, stage })
+}
+
+fn with_story(take stage: Stage) -> State {
+  var state = staffed()
+  set_stage(edit state, stage)
+  state
+}
+
+fn approved(take preview: Preview, by: Str = "rita") -> Stage {
+  :approved(Approval { preview, by })
+}
+
+test "only a customer's representative approves its previews" {
+  (before, rule) =
+    (with_story(:previewed(norwegian)), "only a customer's representative approves its previews")
+  expect refusal(before, "rita", state => set_stage(edit state, approved(norwegian))) is none
+
+  who = each("mia", "ed", "rolf")
+  expect refusal(before, who, state => set_stage(edit state, approved(norwegian, who))) == rule
+  expect refusal(before, who, state => set_stage(edit state, approved(norwegian))) == rule
+
+  other = preview_of(Description {})
+  expect refusal(before, "rita", state => set_stage(edit state, approved(other))) == rule
 }

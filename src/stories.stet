@@ -6,7 +6,9 @@ import ./drafts { Draft, Wording }
 // name the very words that they read.
 pub data Preview { id: Text, description: Description, wording: Wording }
 
-pub type Stage = draft | previewed(Preview)
+pub data Approval { preview: Preview, by: Text }
+
+pub type Stage = draft | previewed(Preview) | approved(Approval)
 
 pub data Story { customer: Text, draft: Draft, stage: Stage = :draft }
 
@@ -14,6 +16,7 @@ pub fn Story.preview(self) -> Preview? {
   match @stage {
     :draft => none
     :previewed(preview) => preview
+    :approved(approval) => approval.preview
   }
 }
 
@@ -21,5 +24,6 @@ pub fn Story.status(self) -> Text {
   match @stage {
     :draft => "draft"
     :previewed(_) => "previewed"
+    :approved(_) => "approved"
   }
 }

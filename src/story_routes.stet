@@ -1,4 +1,4 @@
-// The routes that take a story from a draft to its release.
+// The routes for reading and drafting stories. release_routes.stet takes them on from there.
 import error
 import json { Json }
 import server/http { Created, Reply, Request, Response, SignedIn }
@@ -25,11 +25,11 @@ pub fn add_routes(edit router: http.Router<Text>) {
 
 // ## Reading
 
-data PreviewView { id: Text, title: Text, body: Text, description: Description }
-data StoryView { id: Text, customer: Text, status: Text, draft: Draft, preview: PreviewView? }
-StoryView is Json
+pub data PreviewView { id: Text, title: Text, body: Text, description: Description }
+pub data StoryView { id: Text, customer: Text, status: Text, draft: Draft, preview: PreviewView? }
+pub StoryView is Json
 
-fn view(id: Str, story: Story) -> StoryView {
+pub fn view(id: Str, story: Story) -> StoryView {
   preview = story.preview().map(Preview { id: preview_id, description, wording } => {
     PreviewView { id: preview_id, title: wording.title, body: wording.body, description }
   })
