@@ -11,11 +11,13 @@ pub type Action =
   | see_stories
   | draft
   | approve
+  | publish
 
 table may(role: Role, action: Action) -> Bool {
   _                    | :see_customers or :see_stories           => true
   :marketer or :editor | :see_table                               => true
   :marketer            | :supply_table or :add_customer or :draft => true
+  :editor              | :publish                                 => true
   :representative(_)   | :set_minimum or :approve                 => true
   _                    | _                                        => false
 }
@@ -95,6 +97,22 @@ pub fn State.story(self, viewer: Viewer, id: Str) -> Story {
 
   if @stories.get(id) is some(story) and viewer.sees(story) { return story }
   fail error.not_found()
+}
+
+// The same, for a change that's only possible before the story's release.
+pub fn State.unreleased_story(self, viewer: Viewer, id: Str) -> Story {
+  story = @story(viewer, id)
+  if story.release() is none { return story }
+  fail error.conflict("the story has already been released", code: "already_released")
+}
+
+// An approval counts only while whoever gave it represents the customer.
+pub fn State.standing_approval(self, tx: Tx, story: Story) -> Approval? {
+  :approved(approval) = story.stage else return none
+
+  // A member who leaves keeps their role until a background task has removed it.
+  if tx.members.get(approval.by) is none { return none }
+  if represents(@roles.get(approval.by), story.customer) { approval } else { none }
 }
 
 pub fn State.story_page(

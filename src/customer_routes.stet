@@ -4,7 +4,7 @@ import json { Json }
 import server/http { Created, Reply, Request, Response, SignedIn }
 import server/verbs { Verbs }
 import ./companies { CompanyId }
-import ./customers { Customer, Minimum }
+import ./customers { Customer, Minimum, company_in }
 import ./paging { Paging }
 import ./state { database }
 
@@ -42,9 +42,7 @@ data NewCustomer is Json { id: CompanyId, minimum_matches: Minimum }
 fn create(caller: SignedIn<Text>, request: Request, new: NewCustomer) -> Response {
   database.write(request, caller, (state, tx) => {
     viewer = state.writer(tx, :add_customer)
-    rows = state.company_table(viewer)
-    company = rows.value.first_where(company => company.id == new.id)
-      else fail error.conflict("no company in the table has that id", code: "not_in_table")
+    company = company_in(state.company_table(viewer).value, new.id)
     if state.find_customer(viewer, new.id) is not none {
       fail error.conflict("that company is already a customer", code: "already_a_customer")
     }

@@ -4,12 +4,13 @@ import json { Json }
 import server/http { Request, Response, SignedIn }
 import server/verbs { Verbs }
 import ./state { database }
-import ./stories { Approval, Preview }
+import ./stories { Approval, Preview, Release }
 import ./story_routes { view }
 
 pub fn add_routes(edit router: http.Router<Text>) {
   router.write("POST /stories/:id/approval", approve)
   router.write("DELETE /stories/:id/approval", take_back_approval)
+  router.write("POST /stories/:id/publication", publish)
 }
 
 // The id of the preview that the caller has read. The story may have been given another since.
@@ -23,7 +24,7 @@ fn Seen.confirm(self, preview: Preview) {
 
 fn approve(caller: SignedIn<Text>, request: Request, id: Str, seen: Seen) -> Response {
   database.write(request, caller, (state, tx) => {
-    var story = state.story(state.writer(tx, :approve), id)
+    var story = state.unreleased_story(state.writer(tx, :approve), id)
     preview = story.preview() else panic("a representative can't see a draft")
     seen.confirm(preview)
     story.stage = :approved(Approval { preview, by: tx.user_id })
@@ -34,8 +35,34 @@ fn approve(caller: SignedIn<Text>, request: Request, id: Str, seen: Seen) -> Res
 
 fn take_back_approval(caller: SignedIn<Text>, request: Request, id: Str) -> Response {
   database.write(request, caller, (state, tx) => {
-    var story = state.story(state.writer(tx, :approve), id)
+    var story = state.unreleased_story(state.writer(tx, :approve), id)
     story.stage = :previewed(story.preview() else panic("a representative can't see a draft"))
+    state.put_story(id, story)
+    http.json_of(200, view(id, story))
+  })
+}
+
+// The check and the release are one change, so two pieces can't both pass on the same knowledge.
+fn publish(caller: SignedIn<Text>, request: Request, id: Str, seen: Seen) -> Response {
+  database.write(request, caller, (state, tx) => {
+    viewer = state.writer(tx, :publish)
+    var story = state.unreleased_story(viewer, id)
+    approval = state.standing_approval(tx, story)
+      else fail error.conflict("it needs its customer's approval", code: "not_approved")
+    seen.confirm(approval.preview)
+
+    var customer = state.customer(viewer, story.customer)
+    rows = state.company_table(viewer)
+    matches = customer.disclose(rows.value, story.customer, approval.preview.description)
+    story.stage = :published(Release {
+      approval,
+      by: tx.user_id,
+      at: tx.now,
+      matches,
+      minimum: customer.minimum,
+    })
+
+    state.put_customer(story.customer, customer)
     state.put_story(id, story)
     http.json_of(200, view(id, story))
   })

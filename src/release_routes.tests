@@ -1,5 +1,7 @@
+import tasks
 import server/scenarios
-import ./scenes { draft_json, open_office, with_server }
+import ./samples { market }
+import ./scenes { Piece, draft_json, editor_role, open_office, role_path, table_json, with_server }
 
 with scenarios
 
@@ -31,5 +33,91 @@ test "an approval is for the words that were read" {
     second = office.preview(first.path)
     expect first.approve(rita).text_at("error") == "preview_changed"
     expect second.approve(rita).text_at("preview.body") == "Other words"
+  })
+}
+
+test "only an editor publishes, and only what's approved, which is then final" {
+  with_server(() => {
+    office = open_office()
+    rita = office.add_customer("fjord", 3)
+    piece = office.preview(office.draft("fjord", `In {region}`))
+    expect piece.publish(office.editor).text_at("error") == "not_approved"
+
+    _ = piece.approve(rita)
+    for other in [office.marketer, rita, office.admin] {
+      expect piece.publish(other).status() == 403
+    }
+
+    expect Piece { ..piece, preview: `{"preview":"x"}` }.publish(office.editor).text_at("error")
+      == "preview_changed"
+    expect piece.publish(office.editor).text_at("status") == "published"
+
+    for reply in [
+      office.marketer.put(piece.path, draft_json("Other words")),
+      office.marketer.post("{piece.path}/preview", ""),
+      office.marketer.delete(piece.path),
+      piece.approve(rita),
+      rita.delete("{piece.path}/approval"),
+      piece.publish(office.editor),
+    ] {
+      expect reply.text_at("error") == "already_released"
+    }
+  })
+}
+
+test "an approval lapses when its giver no longer represents the customer" {
+  with_server(() => {
+    office = open_office()
+    rita = office.add_customer("fjord", 3)
+    piece = office.approved(rita, `In {region}`)
+    change = match each("dismissed", "made editor", "left") {
+      "dismissed" => office.admin.delete(role_path(rita))
+      "made editor" => office.admin.put(role_path(rita), editor_role)
+      else => rita.delete("/me")
+    }
+
+    expect change.status() < 300
+    expect piece.publish(office.editor).text_at("error") == "not_approved"
+  })
+}
+
+test "of two pieces that are only safe apart, one is published and the other is broadened" {
+  with_server(() => {
+    office = open_office()
+    rita = office.add_customer("fjord", 3)
+    pieces = [office.approved(rita, `{industry}`), office.approved(rita, `{region}`)]
+    replies = simulate(only: [], () => tasks.map_index(2, i => pieces[i].publish(office.editor)))
+    (won, lost) = if replies[0].status() == 200 { (0, 1) } else { (1, 0) }
+    expect replies[won].text_at("preview.body") == ["insurance", "Norway"][won]
+    expect replies[lost].text_at("error") == "too_few_matches"
+
+    again = office.preview(pieces[lost].path)
+    _ = again.approve(rita)
+    expect again.publish(office.editor).text_at("preview.body")
+      == ["an undisclosed industry", "Europe"][lost]
+  })
+}
+
+test "a release goes by the table and the agreed number as they are then" {
+  with_server(() => {
+    office = open_office()
+    rita = office.add_customer("fjord", 3)
+    piece = office.approved(rita, `{region}`)
+    moved = table_json(market())
+      .replace(`"Norway","the Nordics","Europe"],"staff":900`, `"Peru"],"staff":900`)
+    for (table, refusal) in [
+      (table_json(market()[..4]), "too_few_matches"),
+      (table_json(market()[1..]), "not_in_table"),
+      (moved, "no_longer_true"),
+    ] {
+      expect office.marketer.put("/companies", table).status() == 200
+      expect piece.publish(office.editor).text_at("error") == refusal
+    }
+
+    _ = office.marketer.put("/companies", table_json(market()))
+    _ = rita.put("/customers/fjord/minimum", `{"minimum_matches":4}`)
+    expect piece.publish(office.editor).text_at("error") == "too_few_matches"
+    _ = rita.put("/customers/fjord/minimum", `{"minimum_matches":3}`)
+    expect piece.publish(office.editor).status() == 200
   })
 }

@@ -71,3 +71,11 @@ pub fn Office.preview(self, path: Str) -> Piece {
 }
 
 pub fn Piece.approve(self, by: TestClient) -> Reply { by.post("{@path}/approval", @preview) }
+pub fn Piece.publish(self, by: TestClient) -> Reply { by.post("{@path}/publication", @preview) }
+
+// Takes a story about Fjord as far as its approval.
+pub fn Office.approved(self, representative: TestClient, body: Str) -> Piece {
+  piece = @preview(@draft("fjord", body))
+  expect piece.approve(representative).status() == 200
+  piece
+}

@@ -9,8 +9,9 @@ import server/saved_state { Tx }
 import server/store
 import ./companies { Company, CompanyId }
 import ./customers { Customer }
+import ./descriptions { count_matches }
 import ./paging { Paging }
-import ./stories { Story }
+import ./stories { Approval, Release, Story }
 
 // The admin's level in server/members. It's apart from `Role`, and only lets them hand roles out.
 pub const admin_level = 1
@@ -72,6 +73,43 @@ pub State is saved_state.Stored {
 
     tx.guard_rule("only a customer's representative approves its previews", approval_is_customers)
 
+    release_was_approved = stories.all_changes(before.stories, (_, was, now) => {
+      (customer, release) = new_release(was, now) else return true
+      author == :editor
+        and was?.customer == customer
+        and was?.stage == :approved(release.approval)
+        and represents(before.roles.get(release.approval.by), customer)
+    })
+
+    tx.guard_rule("an editor publishes just what the customer approved", release_was_approved)
+
+    release_is_anonymous = stories.all_changes(before.stories, (_, was, now) => {
+      (id, release) = new_release(was, now) else return true
+      customer = customers.get(id) else return false
+      customer.known.has(release.approval.preview.description)
+        and count_matches(after.companies().value, customer.known) >= customer.minimum
+    })
+
+    tx.guard_rule("at a release, all that's known fits enough companies", release_is_anonymous)
+
+    release_is_true = stories.all_changes(before.stories, (_, was, now) => {
+      (id, release) = new_release(was, now) else return true
+      description = release.approval.preview.description
+      after.companies().value.any(company => company.id == id and description.fits(company))
+    })
+
+    tx.guard_rule("a released description is true of the customer", release_is_true)
+
+    nothing_forgotten = customers.all_changes(before.customers, (_, was, now) => {
+      earlier = was else return true
+      now is some(later) and earlier.known.all(description => later.known.has(description))
+    })
+
+    tx.guard_rule("what's known about a customer is never forgotten", nothing_forgotten)
+
+    release_is_final = stories.all_old_rows(before.stories, story => story.release() is none)
+    tx.guard_rule("a released story never changes", release_is_final)
+
     tx.guard_rule(
       "there are at most 10,000 customers",
       customers.size() <= 10_000,
@@ -90,6 +128,13 @@ pub State is saved_state.Stored {
       message: "This customer has too many stories.",
     )
   }
+}
+
+// The customer and the release, if this change is the one that releases the story.
+fn new_release(was: Story?, now: Story?) -> (Text, Release)? {
+  if was?.release() is not none { return none }
+  story = try now
+  (story.customer, try story.release())
 }
 
 fn represents(role: Role?, customer_id: Str) -> Bool {

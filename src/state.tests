@@ -1,9 +1,9 @@
 // These tests break each rule in `State.rules` on purpose. The routes never do, so nothing else
 // would notice if a rule were weakened or removed.
-import ./descriptions { Description }
+import ./descriptions { Band, Description }
 import ./drafts { Draft, Wording }
 import ./samples { market }
-import ./stories { Approval, Preview, Stage }
+import ./stories { Preview, Stage }
 
 // Returns the name of a rule that refuses this edit by `user_id`, or none if it's allowed.
 fn refusal(before: State, user_id: Str, make_edit: fn(edit State)) -> Text? {
@@ -104,4 +104,62 @@ test "only a customer's representative approves its previews" {
 
   other = preview_of(Description {})
   expect refusal(before, "rita", state => set_stage(edit state, approved(other))) == rule
+}
+
+fn release_of(take preview: Preview) -> Release {
+  Release {
+    approval: Approval { preview, by: "rita" },
+    by: "ed",
+    at: Moment.epoch(),
+    matches: 3,
+    minimum: 3,
+  }
+}
+
+// Publishes with no checks, and leaves `known` as all that's known about the customer.
+fn force_release(edit state: State, take preview: Preview, take known: List<Description>) {
+  set_stage(edit state, :published(release_of(preview)))
+  state.put_customer("fjord", Customer { ..fjord, known })
+}
+
+fn publish_norwegian(edit state: State) {
+  force_release(edit state, norwegian, [norwegian.description])
+}
+
+test "an editor publishes just what the customer approved" {
+  rule = "an editor publishes just what the customer approved"
+  var ready = with_story(approved(norwegian))
+  expect refusal(ready, "ed", publish_norwegian) is none
+  expect refusal(ready, each("mia", "rita", "admin"), publish_norwegian) == rule
+  expect refusal(with_story(:previewed(norwegian)), "ed", publish_norwegian) == rule
+  expect refusal(with_story(approved(preview_of(Description {}))), "ed", publish_norwegian) == rule
+  ready.remove_role("rita")
+  expect refusal(ready, "ed", publish_norwegian) == rule
+}
+
+test "a release is true, is recorded as known, and leaves a large enough crowd" {
+  (ready, rule) =
+    (with_story(approved(norwegian)), "at a release, all that's known fits enough companies")
+  expect refusal(ready, "ed", state => force_release(edit state, norwegian, [])) == rule
+  both = [Description { industry: "insurance" }, norwegian.description]
+  expect refusal(ready, "ed", state => force_release(edit state, norwegian, copy both[..])) == rule
+
+  small = preview_of(Description { size: Band { min: 1, max: 899 } })
+  expect refusal(with_story(approved(small)), "ed", state => force_release(edit state, small, [
+    small.description,
+  ])) == "a released description is true of the customer"
+}
+
+test "a release is never forgotten or changed" {
+  var released = staffed()
+  publish_norwegian(edit released)
+  forgotten = "what's known about a customer is never forgotten"
+  expect refusal(released, "rita", state => state.put_customer("fjord", fjord)) == forgotten
+  expect refusal(released, "rita", state => state.customers.remove("fjord")) == forgotten
+
+  changed = "a released story never changes"
+  reworded = release_of(Preview { ..norwegian, wording: Wording { title: "New", body: "New" } })
+  expect refusal(released, "ed", state => set_stage(edit state, :published(reworded))) == changed
+  expect refusal(released, "ed", state => set_stage(edit state, :draft)) == changed
+  expect refusal(released, "ed", state => state.remove_story("s")) == changed
 }

@@ -8,7 +8,10 @@ pub data Preview { id: Text, description: Description, wording: Wording }
 
 pub data Approval { preview: Preview, by: Text }
 
-pub type Stage = draft | previewed(Preview) | approved(Approval)
+// `matches` and `minimum` are as they stood at the release.
+pub data Release { approval: Approval, by: Text, at: Moment, matches: Int, minimum: Int }
+
+pub type Stage = draft | previewed(Preview) | approved(Approval) | published(Release)
 
 pub data Story { customer: Text, draft: Draft, stage: Stage = :draft }
 
@@ -17,6 +20,14 @@ pub fn Story.preview(self) -> Preview? {
     :draft => none
     :previewed(preview) => preview
     :approved(approval) => approval.preview
+    :published(release) => release.approval.preview
+  }
+}
+
+pub fn Story.release(self) -> Release? {
+  match @stage {
+    :draft | :previewed(_) | :approved(_) => none
+    :published(release) => release
   }
 }
 
@@ -25,5 +36,6 @@ pub fn Story.status(self) -> Text {
     :draft => "draft"
     :previewed(_) => "previewed"
     :approved(_) => "approved"
+    :published(_) => "published"
   }
 }

@@ -3,6 +3,7 @@ import error
 import json { Json }
 import server/http { Created, Reply, Request, Response, SignedIn }
 import server/verbs { Verbs }
+import ./customers { company_in, too_few_matches }
 import ./descriptions { Description }
 import ./drafts { Draft }
 import ./paging { Paging }
@@ -74,7 +75,7 @@ fn create(caller: SignedIn<Text>, request: Request, company: Str, draft: Draft) 
 // allow(mass-assignment): a marketer writes every field of a draft.
 fn revise(caller: SignedIn<Text>, request: Request, id: Str, draft: Draft) -> Response {
   database.write(request, caller, (state, tx) => {
-    var story = state.story(state.writer(tx, :draft), id)
+    var story = state.unreleased_story(state.writer(tx, :draft), id)
     _ = draft.template()
     story.draft = draft
     story.stage = :draft
@@ -85,7 +86,7 @@ fn revise(caller: SignedIn<Text>, request: Request, id: Str, draft: Draft) -> Re
 
 fn delete(caller: SignedIn<Text>, request: Request, id: Str) -> Response {
   database.write(request, caller, (state, tx) => {
-    _ = state.story(state.writer(tx, :draft), id)
+    _ = state.unreleased_story(state.writer(tx, :draft), id)
     state.remove_story(id)
     http.empty(204)
   })
@@ -94,21 +95,21 @@ fn delete(caller: SignedIn<Text>, request: Request, id: Str) -> Response {
 fn make_preview(caller: SignedIn<Text>, request: Request, id: Str) -> Response {
   database.write(request, caller, (state, tx) => {
     viewer = state.writer(tx, :draft)
-    var story = state.story(viewer, id)
+    var story = state.unreleased_story(viewer, id)
     (customer, rows) = (state.customer(viewer, story.customer), state.company_table(viewer))
-    company = rows.value.first_where(company => company.id == story.customer)
-      else fail error.conflict("the customer is no longer in the table", code: "not_in_table")
-
+    company = company_in(rows.value, story.customer)
     template = story.draft.template()
     if template.mentions([customer.name]) {
       fail error.conflict("the draft has the customer's name in it", code: "names_customer")
     }
 
-    description = best_description(rows.value, [], customer.minimum, company, template.wanted())
-      else fail error.conflict(
-        "too few companies in the table would match",
-        code: "too_few_matches",
-      )
+    description = best_description(
+      rows.value,
+      customer.known,
+      customer.minimum,
+      company,
+      template.wanted(),
+    ) else fail too_few_matches()
 
     wording = template.fill(description)
     story.stage = :previewed(Preview { id: tx.new_id(), description, wording })
