@@ -127,3 +127,26 @@ pub fn State.story_page(
     if viewer.sees(story) { (id, story) } else { none }
   })
 }
+
+// ## What anyone may read
+
+pub fn State.article(self, id: Str) -> Article? {
+  claim (result is not none) == (@stories.get(id)?.stage is some(:published(_)))
+  claim if result is some(article) and @stories.get(id)?.stage is some(:published(release)) {
+    article.wording == release.approval.preview.wording
+  }
+
+  (try @stories.get(id)).article()
+}
+
+// Newest first.
+pub fn State.article_page(self, paging: Paging) -> store.Page<(Text, Article)> {
+  rows = @stories.all_by(it => it.published_at).reversed()
+  rows.page<(Text, Article)>(paging.from, paging.limit, (id, story) => (id, try story.article()))
+}
+
+// The ids of the other published stories about the same customer as this published one.
+pub fn State.linked_articles(self, id: Str) -> List<Text> {
+  some(Story { customer, stage: :published(_), .. }) = @stories.get(id) else return []
+  @stories.all_with_key(it => it.published_about, customer).keys().filter(other => other != id)
+}

@@ -13,6 +13,7 @@ import server/saved_state
 import ./accounts
 import ./customer_routes
 import ./people
+import ./public_routes
 import ./release_routes
 import ./state { admin_level, database }
 import ./story_routes
@@ -25,6 +26,7 @@ fn add_routes(edit router: http.Router<Text>) {
   customer_routes.add_routes(edit router)
   story_routes.add_routes(edit router)
   release_routes.add_routes(edit router)
+  public_routes.add_routes(edit router)
   router.health("/healthz", () => true)
 }
 

@@ -11,7 +11,7 @@ import ./companies { Company, CompanyId }
 import ./customers { Customer }
 import ./descriptions { count_matches }
 import ./paging { Paging }
-import ./stories { Approval, Release, Story }
+import ./stories { Approval, Article, Release, Story }
 
 // The admin's level in server/members. It's apart from `Role`, and only lets them hand roles out.
 pub const admin_level = 1
@@ -20,10 +20,20 @@ pub const admin_level = 1
 pub type Role = marketer | editor | representative(CompanyId)
 pub Role is Json
 
-pub data StoryIndexes { customer: store.Index<Text> }
+pub data StoryIndexes {
+  customer: store.Index<Text>,
+  published_about: store.Index<Text>,  // This and the next have only the stories that readers see.
+  published_at: store.Index<Moment>,
+}
 
 pub StoryIndexes is store.Indexes<Text, Story> {
-  fn add_keys(edit self, _id: Text, story: Story) { @customer.add(story.customer) }
+  fn add_keys(edit self, _id: Text, story: Story) {
+    @customer.add(story.customer)
+    if story.stage is :published(release) {
+      @published_about.add(story.customer)
+      @published_at.add(release.at)
+    }
+  }
 }
 
 // The company table is one row, since it's always replaced and searched as a whole.

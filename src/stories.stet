@@ -39,3 +39,11 @@ pub fn Story.status(self) -> Text {
     :published(_) => "published"
   }
 }
+
+// All that a reader may have of a story.
+pub data Article { wording: Wording, published_at: Moment }
+
+pub fn Story.article(self) -> Article? {
+  :published(release) = @stage else return none
+  Article { wording: release.approval.preview.wording, published_at: release.at }
+}

@@ -1,0 +1,52 @@
+import json
+import server/scenarios { anonymous, kill, start, wait }
+import ./scenes { Piece, open_office, with_server }
+
+with scenarios
+
+fn Piece.id(self) -> Text { @path.trim_prefix("/stories/") }
+
+test "readers get the approved words of a published story, and nothing else about it" {
+  with_server(() => {
+    (office, reader) = (open_office(), anonymous())
+    piece = office.approved(office.add_customer("fjord", 3), `In {region}, {result:saved}% less`)
+    expect reader.get("/published/{piece.id()}").status() == 404
+    expect reader.get("/published").int_at("stories.size") == 0
+    expect reader.get(piece.path).status() == 401
+
+    expect piece.publish(office.editor).status() == 200
+    kill()
+    start([])
+    article = reader.get("/published/{piece.id()}")
+    expected = json.object()
+      .put("id", piece.id())
+      .put("title", "A story")
+      .put("body", "In Norway, 40 to 50% less")
+      .put("published_at", article.text_at("published_at"))
+      .put("linked", List<Text>())
+    expect article.body == expected.finish()
+  })
+}
+
+test "published stories are listed newest first, and link to those about the same customer" {
+  with_server(() => {
+    (office, reader) = (open_office(), anonymous())
+    (rita, rolf) = (office.add_customer("fjord", 3), office.add_customer("birch", 3))
+    (first, second) = (office.approved(rita, "One"), office.approved(rita, "Two"))
+    _ = office.approved(rita, "Not published")
+    other = office.preview(office.draft("birch", "Three"))
+    _ = other.approve(rolf)
+    for piece in [second, other, first] {
+      expect piece.publish(office.editor).status() == 200
+      wait(1m)
+    }
+
+    page = reader.get("/published?limit=2")
+    expect page.text_at("stories.0.id") == first.id() and page.text_at("stories.1.id") == other.id()
+    expect reader.get("/published?from={page.text_at("next")}").text_at("stories.0.id")
+      == second.id()
+
+    expect reader.get("/published/{first.id()}").json_at("linked") == json.encode([second.id()])
+    expect reader.get("/published/{other.id()}").json_at("linked") == "[]"
+  })
+}
