@@ -12,13 +12,14 @@ pub type Action =
   | draft
   | approve
   | publish
+  | withdraw
 
 table may(role: Role, action: Action) -> Bool {
   _                    | :see_customers or :see_stories           => true
   :marketer or :editor | :see_table                               => true
   :marketer            | :supply_table or :add_customer or :draft => true
-  :editor              | :publish                                 => true
-  :representative(_)   | :set_minimum or :approve                 => true
+  :editor              | :publish or :withdraw                    => true
+  :representative(_)   | :set_minimum or :approve or :withdraw    => true
   _                    | _                                        => false
 }
 

@@ -48,5 +48,10 @@ test "published stories are listed newest first, and link to those about the sam
 
     expect reader.get("/published/{first.id()}").json_at("linked") == json.encode([second.id()])
     expect reader.get("/published/{other.id()}").json_at("linked") == "[]"
+
+    expect second.withdraw(rita).status() == 200
+    expect reader.get("/published/{second.id()}").status() == 404
+    expect reader.get("/published/{first.id()}").json_at("linked") == "[]"
+    expect reader.get("/published").int_at("stories.size") == 2
   })
 }

@@ -11,6 +11,7 @@ pub fn add_routes(edit router: http.Router<Text>) {
   router.write("POST /stories/:id/approval", approve)
   router.write("DELETE /stories/:id/approval", take_back_approval)
   router.write("POST /stories/:id/publication", publish)
+  router.write("DELETE /stories/:id/publication", withdraw)
 }
 
 // The id of the preview that the caller has read. The story may have been given another since.
@@ -36,6 +37,7 @@ fn approve(caller: SignedIn<Text>, request: Request, id: Str, seen: Seen) -> Res
 fn take_back_approval(caller: SignedIn<Text>, request: Request, id: Str) -> Response {
   database.write(request, caller, (state, tx) => {
     var story = state.unreleased_story(state.writer(tx, :approve), id)
+    tx.allow_when_full()
     story.stage = :previewed(story.preview() else panic("a representative can't see a draft"))
     state.put_story(id, story)
     http.json_of(200, view(id, story))
@@ -63,6 +65,19 @@ fn publish(caller: SignedIn<Text>, request: Request, id: Str, seen: Seen) -> Res
     })
 
     state.put_customer(story.customer, customer)
+    state.put_story(id, story)
+    http.json_of(200, view(id, story))
+  })
+}
+
+// What the story said stays among what's known, since its readers may remember it.
+fn withdraw(caller: SignedIn<Text>, request: Request, id: Str) -> Response {
+  database.write(request, caller, (state, tx) => {
+    var story = state.story(state.writer(tx, :withdraw), id)
+    release = story.release()
+      else fail error.conflict("the story hasn't been published", code: "not_published")
+    tx.allow_when_full()
+    story.stage = :withdrawn(release)
     state.put_story(id, story)
     http.json_of(200, view(id, story))
   })

@@ -1,5 +1,5 @@
 import tasks
-import server/scenarios
+import server/scenarios { kill, start }
 import ./samples { market }
 import ./scenes { Piece, draft_json, editor_role, open_office, role_path, table_json, with_server }
 
@@ -119,5 +119,25 @@ test "a release goes by the table and the agreed number as they are then" {
     expect piece.publish(office.editor).text_at("error") == "too_few_matches"
     _ = rita.put("/customers/fjord/minimum", `{"minimum_matches":3}`)
     expect piece.publish(office.editor).status() == 200
+  })
+}
+
+test "a withdrawn piece still counts as known" {
+  with_server(() => {
+    office = open_office()
+    rita = office.add_customer("fjord", 3)
+    (first, second) = (office.approved(rita, `{industry}`), office.approved(rita, `{region}`))
+    expect first.withdraw(rita).text_at("error") == "not_published"
+    expect first.publish(office.editor).status() == 200
+    expect first.withdraw(office.marketer).status() == 403
+    expect first.withdraw(office.add_customer("birch", 2)).status() == 404
+    expect first.withdraw(each(rita, office.editor)).text_at("status") == "withdrawn"
+
+    kill()
+    start([])
+    expect office.marketer.delete(first.path).text_at("error") == "already_released"
+    expect first.publish(office.editor).text_at("error") == "already_released"
+    expect second.publish(office.editor).text_at("error") == "too_few_matches"
+    expect office.marketer.post("{second.path}/preview", "").text_at("preview.body") == "Europe"
   })
 }

@@ -72,6 +72,7 @@ pub fn Office.preview(self, path: Str) -> Piece {
 
 pub fn Piece.approve(self, by: TestClient) -> Reply { by.post("{@path}/approval", @preview) }
 pub fn Piece.publish(self, by: TestClient) -> Reply { by.post("{@path}/publication", @preview) }
+pub fn Piece.withdraw(self, by: TestClient) -> Reply { by.delete("{@path}/publication") }
 
 // Takes a story about Fjord as far as its approval.
 pub fn Office.approved(self, representative: TestClient, body: Str) -> Piece {

@@ -117,8 +117,13 @@ pub State is saved_state.Stored {
 
     tx.guard_rule("what's known about a customer is never forgotten", nothing_forgotten)
 
-    release_is_final = stories.all_old_rows(before.stories, story => story.release() is none)
-    tx.guard_rule("a released story never changes", release_is_final)
+    release_is_final = stories.all_changes(before.stories, (_, was, now) => {
+      earlier = was else return true
+      release = earlier.release() else return true
+      now == Story { ..earlier, stage: :withdrawn(release) }
+    })
+
+    tx.guard_rule("a released story can only be withdrawn", release_is_final)
 
     tx.guard_rule(
       "there are at most 10,000 customers",

@@ -157,9 +157,15 @@ test "a release is never forgotten or changed" {
   expect refusal(released, "rita", state => state.put_customer("fjord", fjord)) == forgotten
   expect refusal(released, "rita", state => state.customers.remove("fjord")) == forgotten
 
-  changed = "a released story never changes"
+  changed = "a released story can only be withdrawn"
   reworded = release_of(Preview { ..norwegian, wording: Wording { title: "New", body: "New" } })
   expect refusal(released, "ed", state => set_stage(edit state, :published(reworded))) == changed
   expect refusal(released, "ed", state => set_stage(edit state, :draft)) == changed
   expect refusal(released, "ed", state => state.remove_story("s")) == changed
+  expect refusal(released, "ed", state => set_stage(edit state, :withdrawn(reworded))) == changed
+
+  withdrawn: Stage = :withdrawn(release_of(norwegian))
+  expect refusal(released, "ed", state => set_stage(edit state, withdrawn)) is none
+  set_stage(edit released, withdrawn)
+  expect refusal(released, "ed", publish_norwegian) == changed
 }

@@ -11,7 +11,12 @@ pub data Approval { preview: Preview, by: Text }
 // `matches` and `minimum` are as they stood at the release.
 pub data Release { approval: Approval, by: Text, at: Moment, matches: Int, minimum: Int }
 
-pub type Stage = draft | previewed(Preview) | approved(Approval) | published(Release)
+pub type Stage =
+  | draft
+  | previewed(Preview)
+  | approved(Approval)
+  | published(Release)
+  | withdrawn(Release)
 
 pub data Story { customer: Text, draft: Draft, stage: Stage = :draft }
 
@@ -20,14 +25,14 @@ pub fn Story.preview(self) -> Preview? {
     :draft => none
     :previewed(preview) => preview
     :approved(approval) => approval.preview
-    :published(release) => release.approval.preview
+    :published(release) | :withdrawn(release) => release.approval.preview
   }
 }
 
 pub fn Story.release(self) -> Release? {
   match @stage {
     :draft | :previewed(_) | :approved(_) => none
-    :published(release) => release
+    :published(release) | :withdrawn(release) => release
   }
 }
 
@@ -37,6 +42,7 @@ pub fn Story.status(self) -> Text {
     :previewed(_) => "previewed"
     :approved(_) => "approved"
     :published(_) => "published"
+    :withdrawn(_) => "withdrawn"
   }
 }
 
