@@ -67,6 +67,11 @@ pub fn State.company_table(self, viewer: Viewer) -> Frozen<List<Company>> {
   @companies()
 }
 
+// How many companies fit all of `pieces`. A representative may learn this, but not who they are.
+pub fn State.matches(self, _viewer: Viewer, pieces: [Description]) -> Int {
+  count_matches(@companies().value, pieces)
+}
+
 pub fn State.find_customer(self, viewer: Viewer, id: Str) -> Customer? {
   claim if result is not none and viewer.role is :representative(own) { id == own }
 

@@ -5,8 +5,9 @@ import server/http { Created, Reply, Request, Response, SignedIn }
 import server/verbs { Verbs }
 import ./companies { CompanyId }
 import ./customers { Customer, Minimum, company_in }
+import ./descriptions { Description }
 import ./paging { Paging }
-import ./state { database }
+import ./state { database, State, Viewer }
 
 pub fn add_routes(edit router: http.Router<Text>) {
   router.read("GET /customers", list)
@@ -15,26 +16,36 @@ pub fn add_routes(edit router: http.Router<Text>) {
   router.write("PUT /customers/:company/minimum", set_minimum)
 }
 
-data CustomerView is Json { id: Text, name: Text, minimum_matches: Int }
-
-fn view(id: Str, customer: Customer) -> CustomerView {
-  CustomerView { id, name: customer.name, minimum_matches: customer.minimum }
+// `matches` is how many companies in today's table fit all that's `known`.
+data CustomerView {
+  id: Text,
+  name: Text,
+  minimum_matches: Int,
+  known: List<Description>,
+  matches: Int,
 }
 
-data CustomerList { customers: List<CustomerView>, next: Text? }
+CustomerView is Json
+
+fn view(state: State, viewer: Viewer, id: Str) -> CustomerView {
+  Customer { name, minimum, known } = state.customer(viewer, id)
+  CustomerView { id, name, minimum_matches: minimum, matches: state.matches(viewer, known), known }
+}
+
+data Summary is Json { id: Text, name: Text }
+data CustomerList { customers: List<Summary>, next: Text? }
 CustomerList is Json { writes_null = true }
 
 fn list(caller: SignedIn<Text>, request: Request, paging: Paging) -> CustomerList {
   database.read(request, state => {
     page = state.customer_page(state.viewer(caller, :see_customers), paging)
-    CustomerList { customers: page.items.map(((id, row)) => view(id, row)), next: page.next }
+    customers = page.items.map(((id, customer)) => Summary { id, name: customer.name })
+    CustomerList { customers, next: page.next }
   })
 }
 
 fn show(caller: SignedIn<Text>, request: Request, company: Str) -> CustomerView {
-  database.read(request, state => {
-    view(company, state.customer(state.viewer(caller, :see_customers), company))
-  })
+  database.read(request, state => view(state, state.viewer(caller, :see_customers), company))
 }
 
 data NewCustomer is Json { id: CompanyId, minimum_matches: Minimum }
@@ -47,9 +58,8 @@ fn create(caller: SignedIn<Text>, request: Request, new: NewCustomer) -> Respons
       fail error.conflict("that company is already a customer", code: "already_a_customer")
     }
 
-    customer = Customer { name: company.name, minimum: new.minimum_matches }
-    state.put_customer(new.id, customer)
-    Created(view(new.id, customer)).respond()
+    state.put_customer(new.id, Customer { name: company.name, minimum: new.minimum_matches })
+    Created(view(state, viewer, new.id)).respond()
   })
 }
 
@@ -62,9 +72,10 @@ fn set_minimum(
   new: NewMinimum,
 ) -> Response {
   database.write(request, caller, (state, tx) => {
-    var customer = state.customer(state.writer(tx, :set_minimum), company)
+    viewer = state.writer(tx, :set_minimum)
+    var customer = state.customer(viewer, company)
     customer.minimum = new.minimum_matches
     state.put_customer(company, customer)
-    http.json_of(200, view(company, customer))
+    http.json_of(200, view(state, viewer, company))
   })
 }

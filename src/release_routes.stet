@@ -25,22 +25,24 @@ fn Seen.confirm(self, preview: Preview) {
 
 fn approve(caller: SignedIn<Text>, request: Request, id: Str, seen: Seen) -> Response {
   database.write(request, caller, (state, tx) => {
-    var story = state.unreleased_story(state.writer(tx, :approve), id)
+    viewer = state.writer(tx, :approve)
+    var story = state.unreleased_story(viewer, id)
     preview = story.preview() else panic("a representative can't see a draft")
     seen.confirm(preview)
     story.stage = :approved(Approval { preview, by: tx.user_id })
     state.put_story(id, story)
-    http.json_of(200, view(id, story))
+    http.json_of(200, view(state, viewer, id))
   })
 }
 
 fn take_back_approval(caller: SignedIn<Text>, request: Request, id: Str) -> Response {
   database.write(request, caller, (state, tx) => {
-    var story = state.unreleased_story(state.writer(tx, :approve), id)
+    viewer = state.writer(tx, :approve)
+    var story = state.unreleased_story(viewer, id)
     tx.allow_when_full()
     story.stage = :previewed(story.preview() else panic("a representative can't see a draft"))
     state.put_story(id, story)
-    http.json_of(200, view(id, story))
+    http.json_of(200, view(state, viewer, id))
   })
 }
 
@@ -66,19 +68,20 @@ fn publish(caller: SignedIn<Text>, request: Request, id: Str, seen: Seen) -> Res
 
     state.put_customer(story.customer, customer)
     state.put_story(id, story)
-    http.json_of(200, view(id, story))
+    http.json_of(200, view(state, viewer, id))
   })
 }
 
 // What the story said stays among what's known, since its readers may remember it.
 fn withdraw(caller: SignedIn<Text>, request: Request, id: Str) -> Response {
   database.write(request, caller, (state, tx) => {
-    var story = state.story(state.writer(tx, :withdraw), id)
+    viewer = state.writer(tx, :withdraw)
+    var story = state.story(viewer, id)
     release = story.release()
       else fail error.conflict("the story hasn't been published", code: "not_published")
     tx.allow_when_full()
     story.stage = :withdrawn(release)
     state.put_story(id, story)
-    http.json_of(200, view(id, story))
+    http.json_of(200, view(state, viewer, id))
   })
 }

@@ -141,3 +141,23 @@ test "a withdrawn piece still counts as known" {
     expect office.marketer.post("{second.path}/preview", "").text_at("preview.body") == "Europe"
   })
 }
+
+test "a representative sees what's known, and how many companies a preview would leave" {
+  with_server(() => {
+    office = open_office()
+    rita = office.add_customer("fjord", 3)
+    (first, second) = (office.approved(rita, `{industry}`), office.approved(rita, `{region}`))
+    expect rita.get("/customers/fjord").int_at("matches") == 7
+    expect rita.get(second.path).int_at("preview.matches") == 3
+
+    _ = first.publish(office.editor)
+    expect rita.get("/customers/fjord").json_at("known") == `[{"industry":"insurance"}]`
+    expect rita.get(second.path).int_at("preview.matches") == 1
+    expect rita.get(second.path).int_at("preview.minimum_matches") == 3
+
+    // Without Olive, there are two insurers. The release's own count stays as it was.
+    _ = office.marketer.put("/companies", table_json(market().filter(row => row.id != "olive")))
+    expect rita.get("/customers/fjord").int_at("matches") == 2
+    expect rita.get(first.path).int_at("preview.matches") == 3
+  })
+}

@@ -9,7 +9,7 @@ import server/saved_state { Tx }
 import server/store
 import ./companies { Company, CompanyId }
 import ./customers { Customer }
-import ./descriptions { count_matches }
+import ./descriptions { Description, count_matches }
 import ./paging { Paging }
 import ./stories { Approval, Article, Release, Story }
 

@@ -8,7 +8,7 @@ import ./descriptions { Description }
 import ./drafts { Draft }
 import ./paging { Paging }
 import ./search { best_description }
-import ./state { database }
+import ./state { database, State, Viewer }
 import ./stories { Preview, Story }
 
 pub fn add_routes(edit router: http.Router<Text>) {
@@ -26,20 +26,46 @@ pub fn add_routes(edit router: http.Router<Text>) {
 
 // ## Reading
 
-pub data PreviewView { id: Text, title: Text, body: Text, description: Description }
+// `matches` counts the companies that fit this piece along with those released before it. The two
+// numbers are today's, or for a released story, as they stood at its release.
+pub data PreviewView {
+  id: Text,
+  title: Text,
+  body: Text,
+  description: Description,
+  matches: Int,
+  minimum_matches: Int,
+}
+
 pub data StoryView { id: Text, customer: Text, status: Text, draft: Draft, preview: PreviewView? }
 pub StoryView is Json
 
-pub fn view(id: Str, story: Story) -> StoryView {
-  preview = story.preview().map(Preview { id: preview_id, description, wording } => {
-    PreviewView { id: preview_id, title: wording.title, body: wording.body, description }
-  })
-
+pub fn view(state: State, viewer: Viewer, id: Str) -> StoryView {
+  story = state.story(viewer, id)
+  preview = preview_view(state, viewer, story)
   StoryView { id, customer: story.customer, status: story.status(), draft: story.draft, preview }
 }
 
+fn preview_view(state: State, viewer: Viewer, story: Story) -> PreviewView? {
+  Preview { id, description, wording } = try story.preview()
+  customer = state.customer(viewer, story.customer)
+  (matches, minimum_matches) = match story.release() {
+    some(release) => (release.matches, release.minimum)
+    none => (state.matches(viewer, customer.known + [description]), Int(customer.minimum))
+  }
+
+  PreviewView {
+    id,
+    title: wording.title,
+    body: wording.body,
+    description,
+    matches,
+    minimum_matches,
+  }
+}
+
 fn show(caller: SignedIn<Text>, request: Request, id: Str) -> StoryView {
-  database.read(request, state => view(id, state.story(state.viewer(caller, :see_stories), id)))
+  database.read(request, state => view(state, state.viewer(caller, :see_stories), id))
 }
 
 data Summary is Json { id: Text, title: Text, status: Text }
@@ -64,23 +90,25 @@ fn list(caller: SignedIn<Text>, request: Request, company: Str, paging: Paging) 
 // allow(mass-assignment): a marketer writes every field of a draft.
 fn create(caller: SignedIn<Text>, request: Request, company: Str, draft: Draft) -> Response {
   database.write(request, caller, (state, tx) => {
-    _ = state.customer(state.writer(tx, :draft), company)
+    viewer = state.writer(tx, :draft)
+    _ = state.customer(viewer, company)
     _ = draft.template()
-    (id, story) = (tx.new_id(), Story { customer: company, draft })
-    state.add_story(id, story)
-    Created(view(id, story)).respond()
+    id = tx.new_id()
+    state.add_story(id, Story { customer: company, draft })
+    Created(view(state, viewer, id)).respond()
   })
 }
 
 // allow(mass-assignment): a marketer writes every field of a draft.
 fn revise(caller: SignedIn<Text>, request: Request, id: Str, draft: Draft) -> Response {
   database.write(request, caller, (state, tx) => {
-    var story = state.unreleased_story(state.writer(tx, :draft), id)
+    viewer = state.writer(tx, :draft)
+    var story = state.unreleased_story(viewer, id)
     _ = draft.template()
     story.draft = draft
     story.stage = :draft
     state.put_story(id, story)
-    http.json_of(200, view(id, story))
+    http.json_of(200, view(state, viewer, id))
   })
 }
 
@@ -114,6 +142,6 @@ fn make_preview(caller: SignedIn<Text>, request: Request, id: Str) -> Response {
     wording = template.fill(description)
     story.stage = :previewed(Preview { id: tx.new_id(), description, wording })
     state.put_story(id, story)
-    http.json_of(200, view(id, story))
+    http.json_of(200, view(state, viewer, id))
   })
 }
