@@ -83,6 +83,10 @@ pub fn State.customer(self, viewer: Viewer, id: Str) -> Customer {
   error.found(@find_customer(viewer, id))
 }
 
+pub fn State.customer_ids(self, viewer: Viewer) -> List<Text> {
+  @customers.all().keys().filter(id => viewer.works_with(id))
+}
+
 pub fn State.customer_page(self, viewer: Viewer, paging: Paging) -> store.Page<(Text, Customer)> {
   @customers.all().page<(Text, Customer)>(paging.from, paging.limit, (id, customer) => {
     if viewer.works_with(id) { (id, customer) } else { none }

@@ -1,4 +1,5 @@
 // The table of comparable companies, which is the crowd that a customer hides in.
+import error
 import json { Json }
 import unicode
 
@@ -26,18 +27,29 @@ fn is_tidy(text: Str, max_size: Int) -> Bool {
 }
 
 // Two names are the same if they differ only in case, spacing or Unicode form.
-pub fn name_key(name: Str) -> Text { unicode.words(unicode.name_key(name)).join(" ") }
+fn name_key(name: Str) -> Text { unicode.words(unicode.name_key(name)).join(" ") }
 
-// Returns the position of the first row whose id or name an earlier row has. A company that was
-// listed twice would make a crowd look larger than it is.
-pub fn find_repeat(companies: [Company]) -> Size? {
-  var ids = Set<Text>(), names = Set<Text>()
+// A table's rows, by id and by name.
+pub type Directory { names: Map<Text, Name> = Map(), rows: Map<Text, Listed> = Map() }
+pub data Listed { at: Size, id: Text }
+
+// Fails with a 400 if two rows share an id or a name. A company that was listed twice would make a
+// crowd look larger than it is.
+pub fn Directory.new(companies: [Company]) -> Directory {
+  var directory = Directory {}
   for at, company in companies {
-    name = name_key(company.name)
-    if ids.has(company.id) or names.has(name) { return at }
-    ids.add(company.id)
-    names.add(name)
+    key = name_key(company.name)
+    if directory.names.has(company.id) or directory.rows.has(key) {
+      repeated = error.bad_request("has the id or the name of an earlier row", code: "listed_twice")
+      fail error.with_field(repeated, "companies[{at}]")
+    }
+
+    directory.names[company.id] = company.name
+    directory.rows[key] = Listed { at, id: company.id }
   }
 
-  none
+  directory
 }
+
+pub fn Directory.name_of(self, id: Str) -> Name? { @names.get(id) }
+pub fn Directory.row_named(self, name: Str) -> Listed? { @rows.get(name_key(name)) }

@@ -28,7 +28,7 @@ data CustomerView {
 CustomerView is Json
 
 fn view(state: State, viewer: Viewer, id: Str) -> CustomerView {
-  Customer { name, minimum, known } = state.customer(viewer, id)
+  Customer { name, minimum, known, .. } = state.customer(viewer, id)
   CustomerView { id, name, minimum_matches: minimum, matches: state.matches(viewer, known), known }
 }
 

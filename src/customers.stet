@@ -1,6 +1,6 @@
 // A company of the table that stories are written about.
 import error
-import ./companies { Company, Name, max_companies }
+import ./companies { Company, Directory, Name, max_companies }
 import ./descriptions { Description, count_matches }
 
 // A crowd of one would be the customer alone.
@@ -9,8 +9,29 @@ pub type Minimum = Int where 2 <= it <= max_companies
 // A customer is stored under its company's id, so that no company can have two records.
 pub data Customer {
   name: Name,
+  former_names: List<Name> = [],
   minimum: Minimum,               // the agreed number of companies that its details have to match
   known: List<Description> = [],  // what every piece that was ever released has said, once each
+}
+
+pub fn Customer.names(self) -> List<Name> { @former_names + [@name] }
+
+// Takes the name that a new table gives the customer, which has the id `id`, and returns whether
+// that's a change. Fails if the table has one of its names under another id, since that row could
+// become a second customer about which nothing seemed to be known.
+pub fn Customer.follow(edit self, id: Str, directory: Directory) -> Bool {
+  for name in @names() {
+    if directory.row_named(name) is some(listed) and listed.id != id {
+      moved = error.conflict("has the name of a customer with another id", code: "customer_moved")
+      fail error.with_field(moved, "companies[{listed.at}]")
+    }
+  }
+
+  name = directory.name_of(id) else return false
+  if name == @name { return false }
+  @former_names.push_unique(@name)
+  @name = name
+  true
 }
 
 // The customer's row in the table, which a later table may have left out.

@@ -3,6 +3,7 @@
 import error
 import json { Json }
 import unicode
+import ./companies { Name }
 import ./descriptions { Description }
 import ./rounding { Figure, Rounded }
 import ./search { Wanted }
@@ -94,7 +95,7 @@ fn fill_parts(parts: [Part], description: Description) -> Text {
 }
 
 // Whether the prose has one of `names` as whole words, whatever their case and punctuation.
-pub fn Template.mentions(self, names: [Text]) -> Bool {
+pub fn Template.mentions(self, names: [Name]) -> Bool {
   var prose = ""
   for part in @title + @body {
     if part is :prose(words) { prose.add("{words} ") }

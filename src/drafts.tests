@@ -44,7 +44,7 @@ test "any prose comes through unchanged once its braces are doubled" (prose: Tex
 }
 
 test "a name is found as whole words, however it's spelled" {
-  names: List<Text> = ["Ås & Co", "?!"]
+  names: List<Name> = ["Ås & Co", "?!"]
   expect draft(each("At ÅS & CO's office", "a\u{30a}s\nco")).template().mentions(names)
   expect Draft { title: "Ås & Co", body: "Hello" }.template().mentions(names)
   expect not draft(each("Ås & Company", "Gås & Co", "?!")).template().mentions(names)

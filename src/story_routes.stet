@@ -127,7 +127,7 @@ fn make_preview(caller: SignedIn<Text>, request: Request, id: Str) -> Response {
     (customer, rows) = (state.customer(viewer, story.customer), state.company_table(viewer))
     company = company_in(rows.value, story.customer)
     template = story.draft.template()
-    if template.mentions([customer.name]) {
+    if template.mentions(customer.names()) {
       fail error.conflict("the draft has the customer's name in it", code: "names_customer")
     }
 

@@ -1,9 +1,8 @@
 // The routes for the table of comparable companies.
-import error
 import json { Json }
 import server/http { Request, Response, SignedIn }
 import server/verbs { Verbs }
-import ./companies { Company, find_repeat, max_companies }
+import ./companies { Company, Directory, max_companies }
 import ./state { database }
 
 pub fn add_routes(edit router: http.Router<Text>) {
@@ -28,13 +27,14 @@ fn show(caller: SignedIn<Text>, request: Request) -> Table {
 fn replace_all(caller: SignedIn<Text>, request: Request, body: http.Later<Table>) -> Response {
   _ = database.state().viewer(caller, :supply_table)
   rows = Frozen.of<List<Company>>(body.read().companies)
-  if request.compute(() => find_repeat(rows.value)) is some(at) {
-    repeated = error.bad_request("has the id or the name of an earlier row", code: "listed_twice")
-    fail error.with_field(repeated, "companies[{at}]")
-  }
-
+  directory = request.compute(() => Frozen.of(Directory(rows.value)))
   database.write(request, caller, (state, tx) => {
-    _ = state.writer(tx, :supply_table)
+    viewer = state.writer(tx, :supply_table)
+    for id in state.customer_ids(viewer) {
+      var customer = state.customer(viewer, id)
+      if customer.follow(id, directory.value) { state.put_customer(id, customer) }
+    }
+
     state.put_table(rows)
     http.json_of(200, Saved { companies: rows.value.size })
   })

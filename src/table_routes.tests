@@ -34,3 +34,21 @@ test "a table with a bad or a repeated row is refused whole" {
     expect marketer.get("/companies").body == good
   })
 }
+
+test "a customer follows a change of name, and can't start afresh under another id" {
+  with_server(() => {
+    office = open_office()
+    rita = office.add_customer("fjord", 3)
+    renamed = table_json(market()).replace("fjord Group", "Polaris")
+    expect office.marketer.put("/companies", renamed).status() == 200
+    expect rita.get("/customers/fjord").text_at("name") == "Polaris"
+
+    story = office.draft("fjord", each("About Polaris", "About Fjord Group"))
+    expect office.marketer.post("{story}/preview", "").text_at("error") == "names_customer"
+
+    for table in [renamed, table_json(market())] {
+      reply = office.marketer.put("/companies", table.replace(`"id":"fjord"`, `"id":"new"`))
+      expect reply.text_at("error") == "customer_moved" and reply.text_at("field") == "companies[0]"
+    }
+  })
+}
