@@ -48,3 +48,12 @@ test "a representative sees their own customer, until they're dismissed" {
     expect rita.get("/customers/fjord").status() == 403
   })
 }
+
+test "only a marketer adds a customer" {
+  with_server(() => {
+    office = open_office()
+    for other in [office.add_customer("fjord", 3), office.editor, office.admin] {
+      expect other.post("/customers", `{"id":"birch","minimum_matches":3}`).status() == 403
+    }
+  })
+}
