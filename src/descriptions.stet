@@ -33,6 +33,34 @@ pub fn Description.fits(self, company: Company) -> Bool {
     and label_fits(@region, company.region)
 }
 
+// What several pieces say together. Testing a company against it takes no longer for hundreds of
+// pieces than for a few.
+pub type Combined {
+  industries: List<Label> = [],
+  regions: List<Label> = [],
+  min_staff: Int = Int.min_value(),
+  max_staff: Int = Int.max_value(),
+}
+
+pub fn combine(pieces: [Description]) -> Combined {
+  var combined = Combined {}
+  for piece in pieces { combined.add(piece) }
+  combined
+}
+
+fn Combined.add(edit self, piece: Description) {
+  if piece.industry is some(industry) { @industries.push_unique(industry) }
+  if piece.region is some(region) { @regions.push_unique(region) }
+  if piece.size is some(band) { @min_staff = max(@min_staff, band.min) }
+  if piece.size?.max is some(most) { @max_staff = min(@max_staff, most) }
+}
+
+pub fn Combined.fits(self, company: Company) -> Bool {
+  @min_staff <= company.staff <= @max_staff
+    and @industries.all(industry => company.industry.has(industry))
+    and @regions.all(region => company.region.has(region))
+}
+
 // The number of companies that a reader of all of `pieces` can't tell apart.
 pub spec fn crowd(companies: [Company], pieces: [Description]) -> Int {
   companies.count(company => every piece in pieces { piece.fits(company) })
@@ -41,7 +69,8 @@ pub spec fn crowd(companies: [Company], pieces: [Description]) -> Int {
 pub fn count_matches(companies: [Company], pieces: [Description]) -> Int {
   claim result == crowd(companies, pieces)
 
-  companies.count(company => pieces.all(piece => piece.fits(company)))
+  combined = combine(pieces)
+  companies.count(company => combined.fits(company))
 }
 
 // ## Wording

@@ -1,6 +1,6 @@
 // Finds the most informative description of a customer that still fits enough companies.
 import ./companies { Company, Label }
-import ./descriptions { Band, Description, band_fits, label_fits }
+import ./descriptions { Band, Description, band_fits, combine, label_fits }
 
 // The details that a draft has slots for.
 pub data Wanted { industry: Bool = false, region: Bool = false, size: Bool = false }
@@ -23,7 +23,8 @@ pub fn best_description(
   customer: Company,
   wanted: Wanted,
 ) -> Description? {
-  suspects = companies.filter(company => known.all(piece => piece.fits(company)))
+  combined = combine(known)
+  suspects = companies.filter(company => combined.fits(company))
   sizes = size_options(customer.staff, wanted.size)
   var safe = List<Candidate>()
   for industry in label_options(customer.industry, wanted.industry) {

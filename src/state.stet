@@ -74,6 +74,17 @@ pub State is saved_state.Stored {
 
     tx.guard_rule("only a customer's representative changes its number", number_is_customers)
 
+    // The rules below judge a preview's description, so this one ties its words to that.
+    words_follow_draft = stories.all_changes(before.stories, (_, was, now) => {
+      story = now else return true
+      preview = story.preview() else return true
+      if was?.preview() == preview and was?.draft == story.draft { return true }
+      template = story.draft.template() catch _ { return false }
+      preview.wording == template.fill(preview.description)
+    })
+
+    tx.guard_rule("a preview is its draft, filled from its description", words_follow_draft)
+
     approval_is_customers = stories.all_changes(before.stories, (_, was, now) => {
       some(Story { customer, stage: :approved(approval), .. }) = now else return true
       approval.by == tx.user_id

@@ -74,7 +74,8 @@ test "a customer has at most 500 stories" {
 }
 
 fn preview_of(description: Description) -> Preview {
-  Preview { id: "p", description, wording: Wording { title: "A story", body: "Some words" } }
+  wording = Wording { title: "A story", body: "In {description.region_words()}" }
+  Preview { id: "p", description, wording }
 }
 
 const norwegian = preview_of(Description { region: "Norway" })
@@ -91,6 +92,23 @@ fn with_story(take stage: Stage) -> State {
 
 fn approved(take preview: Preview, by: Str = "rita") -> Stage {
   :approved(Approval { preview, by })
+}
+
+test "a preview is its draft, filled from its description" {
+  (before, rule) = (with_story(:draft), "a preview is its draft, filled from its description")
+  expect refusal(before, "mia", state => set_stage(edit state, :previewed(norwegian))) is none
+
+  understated = Preview { ..norwegian, description: Description {} }
+  expect refusal(before, "mia", state => set_stage(edit state, :previewed(understated))) == rule
+
+  revised = Story {
+    ..drafted,
+    draft: Draft { title: "New", body: "New" },
+    stage: :previewed(norwegian),
+  }
+
+  expect refusal(with_story(:previewed(norwegian)), "mia", state => state.put_story("s", revised))
+    == rule
 }
 
 test "only a customer's representative approves its previews" {
@@ -158,7 +176,7 @@ test "a release is never forgotten or changed" {
   expect refusal(released, "rita", state => state.customers.remove("fjord")) == forgotten
 
   changed = "a released story can only be withdrawn"
-  reworded = release_of(Preview { ..norwegian, wording: Wording { title: "New", body: "New" } })
+  reworded = release_of(preview_of(Description { region: "Europe" }))
   expect refusal(released, "ed", state => set_stage(edit state, :published(reworded))) == changed
   expect refusal(released, "ed", state => set_stage(edit state, :draft)) == changed
   expect refusal(released, "ed", state => state.remove_story("s")) == changed

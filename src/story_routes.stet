@@ -5,7 +5,7 @@ import server/http { Created, Reply, Request, Response, SignedIn }
 import server/verbs { Verbs }
 import ./customers { company_in, too_few_matches }
 import ./descriptions { Description }
-import ./drafts { Draft }
+import ./drafts { Draft, Wording }
 import ./paging { Paging }
 import ./search { best_description }
 import ./state { database, State, Viewer }
@@ -120,26 +120,42 @@ fn delete(caller: SignedIn<Text>, request: Request, id: Str) -> Response {
   })
 }
 
+// ## Previews
+
+data Proposal { draft: Draft, description: Description, wording: Wording }
+
+fn propose(state: State, viewer: Viewer, id: Str) -> Proposal {
+  story = state.unreleased_story(viewer, id)
+  (customer, rows) = (state.customer(viewer, story.customer), state.company_table(viewer))
+  company = company_in(rows.value, story.customer)
+  template = story.draft.template()
+  if template.mentions(customer.names()) {
+    fail error.conflict("the draft has the customer's name in it", code: "names_customer")
+  }
+
+  description = best_description(
+    rows.value,
+    customer.known,
+    customer.minimum,
+    company,
+    template.wanted(),
+  ) else fail too_few_matches()
+  Proposal { draft: story.draft, description, wording: template.fill(description) }
+}
+
+// The search comes before the change, so that other writers don't wait for it. If the table or
+// what's known changes meanwhile, the check at the release notices, as it does any later change.
 fn make_preview(caller: SignedIn<Text>, request: Request, id: Str) -> Response {
+  Proposal { draft, description, wording } =
+    database.read(request, state => propose(state, state.viewer(caller, :draft), id))
+
   database.write(request, caller, (state, tx) => {
     viewer = state.writer(tx, :draft)
     var story = state.unreleased_story(viewer, id)
-    (customer, rows) = (state.customer(viewer, story.customer), state.company_table(viewer))
-    company = company_in(rows.value, story.customer)
-    template = story.draft.template()
-    if template.mentions(customer.names()) {
-      fail error.conflict("the draft has the customer's name in it", code: "names_customer")
+    if story.draft != draft {
+      fail error.conflict("the draft was revised meanwhile", code: "draft_changed")
     }
 
-    description = best_description(
-      rows.value,
-      customer.known,
-      customer.minimum,
-      company,
-      template.wanted(),
-    ) else fail too_few_matches()
-
-    wording = template.fill(description)
     story.stage = :previewed(Preview { id: tx.new_id(), description, wording })
     state.put_story(id, story)
     http.json_of(200, view(state, viewer, id))

@@ -1,3 +1,4 @@
+import tasks
 import server/scenarios
 import ./samples { market }
 import ./scenes { draft_json, open_office, table_json, with_server }
@@ -56,5 +57,21 @@ test "there's no preview that names the customer, or that the table can't hide" 
     expect office.marketer.post("{story}/preview", "").text_at("error") == "too_few_matches"
     _ = office.marketer.put("/companies", table_json(market()[1..]))
     expect office.marketer.post("{story}/preview", "").text_at("error") == "not_in_table"
+  })
+}
+
+test "a draft that's revised during the search doesn't get the old one's preview" {
+  with_server(() => {
+    office = open_office()
+    _ = office.add_customer("fjord", 3)
+    story = office.draft("fjord", "Old")
+    statuses = simulate(only: [], () => tasks.map_index(2, i => {
+      if i == 0 { return office.marketer.post("{story}/preview", "").status() }
+      office.marketer.put(story, draft_json("New")).status()
+    }))
+
+    expect statuses[0] is 200 | 409 and statuses[1] == 200
+    saved = office.marketer.get(story)
+    expect saved.text_at("status") == "draft" or saved.text_at("preview.body") == "New"
   })
 }

@@ -1,0 +1,120 @@
+#!/usr/bin/env python3
+"""Takes the largest table, draft and history that the limits allow through the built server.
+
+It's run in an empty folder, with the program's path in PROGRAM and a free port in PORT.
+"""
+import http.client
+import itertools
+import json
+import os
+import subprocess
+import time
+
+COMPANIES, CUSTOMERS, STORIES = 20_000, 10_000, 500
+RUNGS = [1, 10, 50, 100, 250, 500, 1_000, 2_500, 5_000, 10_000, 25_000, 50_000, 100_000]
+ADMIN = {"name": "admin", "password": "the admin's password"}
+
+# The longest labels, which differ only at their ends, are the slowest to compare.
+INDUSTRIES = [f"industry {i}".rjust(80, "x") for i in range(6)]
+REGIONS = [f"region {i}".rjust(80, "x") for i in range(6)]
+slowest = {}
+
+
+def start():
+    admin = {"ADMIN_NAME": ADMIN["name"], "ADMIN_PASSWORD": ADMIN["password"]}
+    with open("server.log", "a") as log:
+        server = subprocess.Popen(
+            [os.environ["PROGRAM"]], env=os.environ | admin, stdout=subprocess.PIPE, stderr=log
+        )
+    assert server.stdout.readline(), "the server didn't start"
+    return server
+
+
+def call(who, method, route, body=None, at="", status=(200, 201)):
+    headers = {"Content-Type": "application/json"}
+    if who:
+        headers["Authorization"] = f"Bearer {who['token']}"
+    sent = None if body is None else json.dumps(body)
+    connection = http.client.HTTPConnection("127.0.0.1", int(os.environ["PORT"]), timeout=60)
+    began = time.monotonic()
+    connection.request(method, route.format(at), sent, headers)
+    reply = connection.getresponse()
+    text = reply.read()
+    name = f"{method} {route}"
+    slowest[name] = max(slowest.get(name, 0), time.monotonic() - began)
+    connection.close()
+    assert reply.status in status, f"{name}: {reply.status} {text[:300]}"
+    return json.loads(text)
+
+
+def appoint(admin, name, role):
+    person = call(None, "POST", "/join", {"name": name, "password": "a long password"})
+    call(admin, "PUT", "/people/{}/role", {"role": role}, at=person["id"])
+    return person
+
+
+def company(number, industry=INDUSTRIES, region=REGIONS, staff=1_500, name="Company"):
+    name = f"{name} {number}".rjust(200, "y")
+    return {"id": f"c{number}", "name": name, "industry": industry, "region": region, "staff": staff}
+
+
+def exercise():
+    admin = call(None, "POST", "/login", ADMIN)
+    marketer, editor = appoint(admin, "mia", "marketer"), appoint(admin, "edda", "editor")
+    call(marketer, "PUT", "/companies", {"companies": [company(0)]})
+    call(marketer, "POST", "/customers", {"id": "c0", "minimum_matches": 3})
+    representative = appoint(admin, "rita", {"representative": "c0"})
+
+    def release(draft):
+        story = call(marketer, "POST", "/customers/{}/stories", draft, at="c0")["id"]
+        preview = call(marketer, "POST", "/stories/{}/preview", at=story)["preview"]
+        call(representative, "POST", "/stories/{}/approval", {"preview": preview["id"]}, at=story)
+        return call(editor, "POST", "/stories/{}/publication", {"preview": preview["id"]}, at=story)
+
+    # Ever narrower bands, each with every pair of labels, give a long list of known details that
+    # all fit the last table.
+    spreads = [(low, 50_000) for low in RUNGS[:7]] + [(1_000, high) for high in RUNGS[10:5:-1]]
+    histories = list(itertools.product(spreads, range(6), range(6)))
+    for (low, high), i, r in histories + histories[-1:] * (STORIES - 1 - len(histories)):
+        labels = INDUSTRIES[i:] + INDUSTRIES[:i], REGIONS[r:] + REGIONS[:r]
+        rows = [company(i, *labels, staff) for i, staff in enumerate([1_500, low, high])]
+        call(marketer, "PUT", "/companies", {"companies": rows})
+        release({"title": "Earlier", "body": "{industry} {region} {size}"})
+
+    rows = [company(i) for i in range(COMPANIES)]
+    call(marketer, "PUT", "/companies", {"companies": rows + [company(-1)]}, status=[400])
+    call(marketer, "PUT", "/companies", {"companies": rows})
+    assert call(editor, "GET", "/companies")["companies"] == rows
+
+    results = {f"r{i}": {"value": 999_999_999_999.5} for i in range(100)}
+    body = ("{industry}{region}{size}{result:r99}" * 1_388).ljust(50_000, "z")
+    story = release({"title": "t" * 300, "body": body, "results": results})
+    assert story["preview"]["matches"] == COMPANIES
+    known = call(representative, "GET", "/customers/{}", at="c0")["known"]
+    assert len(known) == len(histories)
+
+    # One table renames every customer.
+    for number in range(1, CUSTOMERS):
+        call(marketer, "POST", "/customers", {"id": f"c{number}", "minimum_matches": COMPANIES})
+    rows = [company(i, name="Renamed") for i in range(COMPANIES)]
+    call(marketer, "PUT", "/companies", {"companies": rows})
+    assert len(call(editor, "GET", "/customers?limit=200")["customers"]) == 200
+    assert len(call(representative, "GET", "/customers")["customers"]) == 1
+    assert call(editor, "GET", "/customers/{}/stories?limit=200", at="c0")["next"]
+    assert call(None, "GET", "/published?limit=200")["next"]
+    return story
+
+
+server = start()
+try:
+    story = exercise()
+    server.kill()
+    server.wait()
+    server = start()
+    article = call(None, "GET", "/published/{}", at=story["id"])
+    assert article["body"] == story["preview"]["body"] and len(article["linked"]) == STORIES - 1
+finally:
+    server.kill()
+    server.wait()
+    for name, seconds in slowest.items():
+        print(f"{seconds * 1000:6.0f} ms  {name}")
