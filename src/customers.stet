@@ -1,7 +1,7 @@
 // A company of the table that stories are written about.
 import error
 import ./companies { Company, Directory, Name, max_companies }
-import ./descriptions { Description, count_matches }
+import ./descriptions { Description, count_matches, crowd }
 
 // A crowd of one would be the customer alone.
 pub type Minimum = Int where 2 <= it <= max_companies
@@ -52,6 +52,21 @@ pub fn Customer.disclose(
   id: Str,
   description: Description,
 ) -> Int {
+  claim if succeeds { result == crowd(companies, @known) and result >= @minimum }
+  claim if succeeds {
+    companies.any(company => company.id == id and description.fits(company))
+  }
+
+  claim if succeeds { @known.has(description) }
+  claim every earlier in old @known { @known.has(earlier) }
+
+  // A piece that's true and leaves enough companies is never refused.
+  claim if companies.first_where(company => company.id == id) is some(own)
+      and description.fits(own)
+      and crowd(companies, old @known + [description]) >= @minimum {
+    succeeds
+  }
+
   if not description.fits(company_in(companies, id)) {
     fail error.conflict("the preview is no longer true of the customer", code: "no_longer_true")
   }

@@ -43,12 +43,20 @@ pub type Combined {
 }
 
 pub fn combine(pieces: [Description]) -> Combined {
+  claim every company: Company {
+    result.fits(company) == every piece in pieces { piece.fits(company) }
+  }
+
   var combined = Combined {}
   for piece in pieces { combined.add(piece) }
   combined
 }
 
 fn Combined.add(edit self, piece: Description) {
+  claim every company: Company {
+    @fits(company) == ((old self).fits(company) and piece.fits(company))
+  }
+
   if piece.industry is some(industry) { @industries.push_unique(industry) }
   if piece.region is some(region) { @regions.push_unique(region) }
   if piece.size is some(band) { @min_staff = max(@min_staff, band.min) }
@@ -71,6 +79,18 @@ pub fn count_matches(companies: [Company], pieces: [Description]) -> Int {
 
   combined = combine(pieces)
   companies.count(company => combined.fits(company))
+}
+
+// Whichever of the pieces someone has read, in whatever order and however often, they're left with
+// at least as many companies as a reader of them all.
+pub proof fn reading_less_is_no_worse(
+  companies: [Company],
+  pieces: [Description],
+  seen: [Description],
+) {
+  require every piece in seen { pieces.has(piece) }
+
+  claim crowd(companies, seen) >= crowd(companies, pieces)
 }
 
 // ## Wording

@@ -1,6 +1,6 @@
 // Finds the most informative description of a customer that still fits enough companies.
 import ./companies { Company, Label }
-import ./descriptions { Band, Description, band_fits, combine, label_fits }
+import ./descriptions { Band, Combined, Description, band_fits, combine, crowd, label_fits }
 
 // The details that a draft has slots for.
 pub data Wanted { industry: Bool = false, region: Bool = false, size: Bool = false }
@@ -23,24 +23,68 @@ pub fn best_description(
   customer: Company,
   wanted: Wanted,
 ) -> Description? {
-  combined = combine(known)
-  suspects = companies.filter(company => combined.fits(company))
-  sizes = size_options(customer.staff, wanted.size)
-  var safe = List<Candidate>()
-  for industry in label_options(customer.industry, wanted.industry) {
-    for region in label_options(customer.region, wanted.region) {
-      // Labels are compared once here, so that each band only has to compare numbers.
-      all_staff = staff_numbers(companies, industry, region)
-      suspect_staff = staff_numbers(suspects, industry, region)
-      for size in sizes {
-        if suspect_staff.count(staff => band_fits(size, staff)) < minimum { continue }
-        matches = all_staff.count(staff => band_fits(size, staff))
-        safe.push(Candidate { description: Description { industry, region, size }, matches })
+  claim (result is none) == (crowd(companies, known) < minimum)
+  claim if result is some(best) { best.fits(customer) and is_allowed(best, wanted) }
+  claim if result is some(best) { crowd(companies, known + [best]) >= minimum }
+
+  // No description that's true and safe is more informative.
+  claim if result is some(best) {
+    every other: Description {
+      if other.fits(customer)
+          and is_allowed(other, wanted)
+          and crowd(companies, known + [other]) >= minimum {
+        blanks(best) < blanks(other)
+          or (blanks(best) == blanks(other)
+            and fitting(companies, best) <= fitting(companies, other))
       }
     }
   }
 
+  combined = combine(known)
+  suspects = companies.filter(company => combined.fits(company))
+  prove every piece: Description {
+    fitting(suspects, piece) == crowd(companies, known + [piece])
+  } by {
+    count_among_suspects(companies, known, combined, piece)
+  }
+
+  prove fitting(suspects, Description {}) == crowd(companies, known)
+
+  safe = safe_candidates(
+    companies,
+    suspects,
+    minimum,
+    label_options(customer.industry, wanted.industry),
+    label_options(customer.region, wanted.region),
+    size_options(customer.staff, wanted.size),
+  )
+
   safe.min_by(candidate => (blanks(candidate.description), candidate.matches))?.description
+}
+
+// It says nothing that the draft has no slot for, and its band is one of the fixed ones.
+spec fn is_allowed(description: Description, wanted: Wanted) -> Bool {
+  (wanted.industry or description.industry is none)
+    and (wanted.region or description.region is none)
+    and (if description.size is some(band) { wanted.size and bands.has(band) })
+}
+
+spec fn fitting(companies: [Company], description: Description) -> Int {
+  companies.count(company => description.fits(company))
+}
+
+proof fn count_among_suspects(
+  companies: [Company],
+  known: [Description],
+  combined: Combined,
+  piece: Description,
+) {
+  require every company: Company {
+    combined.fits(company) == every earlier in known { earlier.fits(company) }
+  }
+
+  claim fitting(companies.filter(company => combined.fits(company)), piece)
+    == crowd(companies, known + [piece])
 }
 
 fn blanks(description: Description) -> Int {
@@ -49,7 +93,89 @@ fn blanks(description: Description) -> Int {
     + Int(description.size is none)
 }
 
+// Every combination of the options that fits at least `minimum` of the suspects.
+fn safe_candidates(
+  companies: [Company],
+  suspects: [Company],
+  minimum: Int,
+  industries: [Label?],
+  regions: [Label?],
+  sizes: [Band?],
+) -> List<Candidate> {
+  claim every candidate in result {
+    is_among(candidate.description, industries, regions, sizes)
+      and fitting(suspects, candidate.description) >= minimum
+      and candidate.matches == fitting(companies, candidate.description)
+  }
+
+  claim every other: Description {
+    if is_among(other, industries, regions, sizes) and fitting(suspects, other) >= minimum {
+      is_listed(other, result)
+    }
+  }
+
+  var safe = List<Candidate>()
+  for i, industry in industries {
+    invariant every other: Description {
+      if (is_among(other, industries[..i], regions, sizes))
+          and fitting(suspects, other) >= minimum {
+        is_listed(other, safe)
+      }
+    }
+
+    for r, region in regions {
+      invariant every other: Description {
+        if (is_among(other, industries[..i], regions, sizes)
+              or is_among(other, [industry], regions[..r], sizes))
+            and fitting(suspects, other) >= minimum {
+          is_listed(other, safe)
+        }
+      }
+
+      // Labels are compared once here, so that each band only has to compare numbers.
+      all_staff = staff_numbers(companies, industry, region)
+      suspect_staff = staff_numbers(suspects, industry, region)
+      for s, size in sizes {
+        invariant every other: Description {
+          if (is_among(other, industries[..i], regions, sizes)
+                or is_among(other, [industry], regions[..r], sizes)
+                or is_among(other, [industry], [region], sizes[..s]))
+              and fitting(suspects, other) >= minimum {
+            is_listed(other, safe)
+          }
+        }
+
+        if suspect_staff.count(staff => band_fits(size, staff)) < minimum { continue }
+        matches = all_staff.count(staff => band_fits(size, staff))
+        safe.push(Candidate { description: Description { industry, region, size }, matches })
+      }
+    }
+  }
+
+  safe
+}
+
+spec fn is_among(
+  description: Description,
+  industries: [Label?],
+  regions: [Label?],
+  sizes: [Band?],
+) -> Bool {
+  industries.has(description.industry)
+    and regions.has(description.region)
+    and sizes.has(description.size)
+}
+
+spec fn is_listed(description: Description, candidates: [Candidate]) -> Bool {
+  any candidate in candidates { candidate.description == description }
+}
+
 fn staff_numbers(companies: [Company], industry: Label?, region: Label?) -> List<Int> {
+  claim every size: Band? {
+    result.count(staff => band_fits(size, staff))
+      == fitting(companies, Description { industry, region, size })
+  }
+
   var numbers = List<Int>()
   for company in companies {
     if label_fits(industry, company.industry) and label_fits(region, company.region) {
@@ -62,6 +188,10 @@ fn staff_numbers(companies: [Company], industry: Label?, region: Label?) -> List
 
 // Each of the customer's labels, narrowest first, and then none.
 fn label_options(labels: [Label], is_wanted: Bool) -> List<Label?> {
+  claim every option: Label? {
+    result.has(option) == (option is none or (is_wanted and label_fits(option, labels)))
+  }
+
   var options = List<Label?>()
   if is_wanted {
     for label in labels { options.push(label) }
@@ -73,6 +203,15 @@ fn label_options(labels: [Label], is_wanted: Bool) -> List<Label?> {
 
 // Each band that holds `staff`, narrowest first, and then none.
 fn size_options(staff: Int, is_wanted: Bool) -> List<Band?> {
+  claim every option: Band? {
+    result.has(option)
+      == if option is some(band) {
+        is_wanted and bands.has(band) and band_fits(band, staff)
+      } else {
+        true
+      }
+  }
+
   var options = List<Band?>()
   if is_wanted {
     for band in bands {
