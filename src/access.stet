@@ -23,6 +23,11 @@ table may(role: Role, action: Action) -> Bool {
   _                    | _                                        => false
 }
 
+// No role can both write a story and approve it, or both approve it and publish it.
+claim every role: Role {
+  not (may(role, :approve) and (may(role, :draft) or may(role, :publish)))
+}
+
 // A caller whose role allows an action. Only this module can make one.
 pub check Viewer { role: Role }
 

@@ -16,7 +16,7 @@ import ./stories { Approval, Article, Release, Story }
 // The admin's level in server/members. It's apart from `Role`, and only lets them hand roles out.
 pub const admin_level = 1
 
-// A person has one role at most, so nobody can take two steps of a release alone.
+// An account has one role at a time.
 pub type Role = marketer | editor | representative(CompanyId)
 pub Role is Json
 
@@ -63,16 +63,22 @@ pub State is saved_state.Stored {
       tx.role >= admin_level or (id == tx.user_id and role is none)
     })
 
-    tx.guard_rule("only the admin gives out roles", roles_come_from_admin)
+    kept_roles_come_from_admin =
+      tx.keeps_rule("only the admin gives out roles", roles_come_from_admin)
+    proved require kept_roles_come_from_admin
 
     table_is_marketers = tables.all_changes(before.tables, (_, _, _) => author == :marketer)
-    tx.guard_rule("only a marketer supplies the table", table_is_marketers)
+    kept_table_is_marketers =
+      tx.keeps_rule("only a marketer supplies the table", table_is_marketers)
+    proved require kept_table_is_marketers
 
     number_is_customers = customers.all_changes(before.customers, (id, was, now) => {
       was is none or was?.minimum == now?.minimum or represents(author, id)
     })
 
-    tx.guard_rule("only a customer's representative changes its number", number_is_customers)
+    kept_number_is_customers =
+      tx.keeps_rule("only a customer's representative changes its number", number_is_customers)
+    proved require kept_number_is_customers
 
     // The rules below judge a preview's description, so this one ties its words to that.
     words_follow_draft = stories.all_changes(before.stories, (_, was, now) => {
@@ -92,7 +98,9 @@ pub State is saved_state.Stored {
         and was?.preview() == approval.preview
     })
 
-    tx.guard_rule("only a customer's representative approves its previews", approval_is_customers)
+    kept_approval_is_customers =
+      tx.keeps_rule("only a customer's representative approves its previews", approval_is_customers)
+    proved require kept_approval_is_customers
 
     release_was_approved = stories.all_changes(before.stories, (_, was, now) => {
       (customer, release) = new_release(was, now) else return true
@@ -102,7 +110,9 @@ pub State is saved_state.Stored {
         and represents(before.roles.get(release.approval.by), customer)
     })
 
-    tx.guard_rule("an editor publishes just what the customer approved", release_was_approved)
+    kept_release_was_approved =
+      tx.keeps_rule("an editor publishes just what the customer approved", release_was_approved)
+    proved require kept_release_was_approved
 
     release_is_anonymous = stories.all_changes(before.stories, (_, was, now) => {
       (id, release) = new_release(was, now) else return true
@@ -111,7 +121,9 @@ pub State is saved_state.Stored {
         and count_matches(after.companies().value, customer.known) >= customer.minimum
     })
 
-    tx.guard_rule("at a release, all that's known fits enough companies", release_is_anonymous)
+    kept_release_is_anonymous =
+      tx.keeps_rule("at a release, all that's known fits enough companies", release_is_anonymous)
+    proved require kept_release_is_anonymous
 
     release_is_true = stories.all_changes(before.stories, (_, was, now) => {
       (id, release) = new_release(was, now) else return true
@@ -119,14 +131,18 @@ pub State is saved_state.Stored {
       after.companies().value.any(company => company.id == id and description.fits(company))
     })
 
-    tx.guard_rule("a released description is true of the customer", release_is_true)
+    kept_release_is_true =
+      tx.keeps_rule("a released description is true of the customer", release_is_true)
+    proved require kept_release_is_true
 
     nothing_forgotten = customers.all_changes(before.customers, (_, was, now) => {
       earlier = was else return true
       now is some(later) and earlier.known.all(description => later.known.has(description))
     })
 
-    tx.guard_rule("what's known about a customer is never forgotten", nothing_forgotten)
+    kept_nothing_forgotten =
+      tx.keeps_rule("what's known about a customer is never forgotten", nothing_forgotten)
+    proved require kept_nothing_forgotten
 
     release_is_final = stories.all_changes(before.stories, (_, was, now) => {
       earlier = was else return true
@@ -134,7 +150,9 @@ pub State is saved_state.Stored {
       now == Story { ..earlier, stage: :withdrawn(release) }
     })
 
-    tx.guard_rule("a released story can only be withdrawn", release_is_final)
+    kept_release_is_final =
+      tx.keeps_rule("a released story can only be withdrawn", release_is_final)
+    proved require kept_release_is_final
 
     tx.guard_rule(
       "there are at most 10,000 customers",
@@ -153,8 +171,26 @@ pub State is saved_state.Stored {
       within_quota,
       message: "This customer has too many stories.",
     )
+
+    if not tx.skips_proof {
+      proved require if before.remembers_releases() { after.remembers_releases() }
+    }
   }
 }
+
+// The rules check a release against its customer's `known`. This says that the list leaves out no
+// story that was ever published.
+spec fn State.remembers_releases(self) -> Bool {
+  every id: Text {
+    if @stories.row(id) is some(story)
+        and story.stage is :published(release) | :withdrawn(release) {
+      @customers.row(story.customer) is some(customer)
+        and customer.known.has(release.approval.preview.description)
+    }
+  }
+}
+
+pub proof fn new_state_remembers_releases() { claim State {}.remembers_releases() }
 
 // The customer and the release, if this change is the one that releases the story.
 fn new_release(was: Story?, now: Story?) -> (Text, Release)? {
