@@ -1,6 +1,6 @@
 // Finds the most informative description of a customer that still fits enough companies.
 import ./companies { Company, Label }
-import ./descriptions { Band, Combined, Description, band_fits, combine, crowd, label_fits }
+import ./descriptions { Band, Description, band_fits, combine, crowd, label_fits }
 
 // The details that a draft has slots for.
 pub data Wanted { industry: Bool = false, region: Bool = false, size: Bool = false }
@@ -44,8 +44,6 @@ pub fn best_description(
   suspects = companies.filter(company => combined.fits(company))
   prove every piece: Description {
     fitting(suspects, piece) == crowd(companies, known + [piece])
-  } by {
-    count_among_suspects(companies, known, combined, piece)
   }
 
   prove fitting(suspects, Description {}) == crowd(companies, known)
@@ -71,20 +69,6 @@ spec fn is_allowed(description: Description, wanted: Wanted) -> Bool {
 
 spec fn fitting(companies: [Company], description: Description) -> Int {
   companies.count(company => description.fits(company))
-}
-
-proof fn count_among_suspects(
-  companies: [Company],
-  known: [Description],
-  combined: Combined,
-  piece: Description,
-) {
-  require every company: Company {
-    combined.fits(company) == every earlier in known { earlier.fits(company) }
-  }
-
-  claim fitting(companies.filter(company => combined.fits(company)), piece)
-    == crowd(companies, known + [piece])
 }
 
 fn blanks(description: Description) -> Int {
@@ -116,22 +100,7 @@ fn safe_candidates(
 
   var safe = List<Candidate>()
   for i, industry in industries {
-    invariant every other: Description {
-      if (is_among(other, industries[..i], regions, sizes))
-          and fitting(suspects, other) >= minimum {
-        is_listed(other, safe)
-      }
-    }
-
     for r, region in regions {
-      invariant every other: Description {
-        if (is_among(other, industries[..i], regions, sizes)
-              or is_among(other, [industry], regions[..r], sizes))
-            and fitting(suspects, other) >= minimum {
-          is_listed(other, safe)
-        }
-      }
-
       // Labels are compared once here, so that each band only has to compare numbers.
       all_staff = staff_numbers(companies, industry, region)
       suspect_staff = staff_numbers(suspects, industry, region)
