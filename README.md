@@ -1,3 +1,83 @@
 # Customer Stories Kept Anonymous
 
 An HTTP service that publishes business case studies under descriptions that are broad enough to protect the customer, even when several pieces are read together.
+
+A marketer supplies a table of comparable companies and drafts a story with slots. The service fills them with the most informative description that, along with everything ever released about that customer, still fits the agreed number of companies. The customer's representative approves the preview, and an editor publishes it.
+
+## Running it
+
+    stet build
+    ADMIN_NAME=admin ADMIN_PASSWORD='a long password' tmp/main
+
+It listens on 127.0.0.1:8080 and keeps its data in data/. HOST, PORT and DATA change those. This takes one story all the way, with curl and jq:
+
+```sh
+api() { curl -s -X "$2" "127.0.0.1:8080$3" -H "Authorization: Bearer $1" ${4:+--json "$4"}; }
+enter() { curl -s "127.0.0.1:8080/$1" --json '{"name": "'$2'", "password": "a long password"}' | jq -r .token; }
+appoint() { api $admin PUT /people/$(api $1 GET /me | jq -r .id)/role '{"role": '"$2"'}'; }
+admin=$(enter login admin) mia=$(enter join mia) edda=$(enter join edda) rita=$(enter join rita)
+appoint $mia '"marketer"'
+appoint $edda '"editor"'
+
+api $mia PUT /companies '{"companies": [
+  {"id": "fjord", "name": "Fjord Mutual", "industry": ["insurance", "finance"], "region": ["Norway", "the Nordics"], "staff": 900},
+  {"id": "birch", "name": "Birch Life", "industry": ["insurance", "finance"], "region": ["Sweden", "the Nordics"], "staff": 700},
+  {"id": "troll", "name": "Troll Bank", "industry": ["banking", "finance"], "region": ["Norway", "the Nordics"], "staff": 40}]}'
+api $mia POST /customers '{"id": "fjord", "minimum_matches": 2}'
+appoint $rita '{"representative": "fjord"}'
+
+story=$(api $mia POST /customers/fjord/stories '{"title": "Faster claims",
+  "body": "A firm in {industry}, based in {region} with {size}, cut its costs by {result:costs}%.",
+  "results": {"costs": {"value": 43.7}}}' | jq -r .id)
+seen=$(api $mia POST /stories/$story/preview | jq '{preview: .preview.id}')
+api $rita POST /stories/$story/approval "$seen"
+api $edda POST /stories/$story/publication "$seen"
+curl -s 127.0.0.1:8080/published/$story | jq -r .body
+```
+
+The last line prints "A firm in insurance, based in the Nordics with 500 to 999 staff, cut its costs by 40 to 50%." A later piece can't say "Norway", even if this one is withdrawn, since only one insurer is Norwegian.
+
+## Routes
+
+| Route | Who | What it does |
+|-|-|-|
+| `POST /join`, `POST /login` | anyone | Takes `name` and `password`, and returns a bearer `token` |
+| `GET /me`, `DELETE /me`, `POST /logout` | any account | Shows its id and role, deletes it, or ends the session |
+| `GET /people`, `PUT` or `DELETE /people/:id/role` | admin | Lists, gives or takes away roles |
+| `PUT /companies` | marketer | Replaces the table |
+| `GET /companies` | marketer, editor | Shows the table |
+| `POST /customers` | marketer | Makes a company in the table a customer |
+| `GET /customers`, `GET /customers/:company` | any role | Lists customers, or shows what's `known` about one and how many companies that `matches` |
+| `PUT /customers/:company/minimum` | representative | Changes `minimum_matches`, the agreed number |
+| `POST /customers/:company/stories`, `PUT` or `DELETE /stories/:id` | marketer | Writes, revises or deletes an unreleased story |
+| `GET /customers/:company/stories`, `GET /stories/:id` | any role | Lists stories, or shows one with its preview |
+| `POST /stories/:id/preview` | marketer | Fills the slots, for the representative to see |
+| `POST` or `DELETE /stories/:id/approval` | representative | Approves the `preview` with the given id, or takes that back |
+| `POST /stories/:id/publication` | editor | Publishes the `preview` with the given id |
+| `DELETE /stories/:id/publication` | editor, representative | Withdraws the story |
+| `GET /published`, `GET /published/:id` | anyone | Lists published stories, or shows one and those `linked` to it |
+| `GET /healthz` | anyone | Says that the server is up |
+
+A representative reaches only their own customer. Lists take `limit`, and `from`, which is the last page's `next`. A refusal has an `error` code, such as `too_few_matches`, `no_longer_true` or `not_approved`, and a `message`. After the first two, make a new preview and have it approved.
+
+- **A company** has an `id` that stays the same from one table to the next, such as its registration number. Its `industry` and `region` each list 1 to 6 true labels, narrowest first, worded as they should be printed.
+- **A draft's slots** are `{industry}`, `{region}`, `{size}` and `{result:NAME}`. Write `{{` or `}}` for a brace.
+- **A result** has a `value`, and becomes a range with one significant digit, or with `digits` of them, up to 3.
+- **The limits** are 20,000 companies, 10,000 customers, 500 stories for each, and 50,000 bytes and 100 results in a draft.
+
+## What's proved, and what isn't
+
+These are proved for every route and every input, trusting the libraries for storage and sign-in:
+- At each release, the descriptions in all of that customer's stories, published or withdrawn, together fit at least the agreed number of companies in the table. So does any selection of them.
+- A released description is true of the customer's row in that table.
+- Only an editor publishes, and only the very preview that the customer's representative approved. A released story can then only be withdrawn.
+- Only a customer's representative changes its number, only a marketer changes the table, and only the admin gives out roles.
+
+These are proved of the functions that do the work:
+- The search finds a description unless what's already known fits too few companies. No other that's true and safe, and uses the draft's slots and the fixed size bands, fills more slots, or fills as many and fits fewer companies.
+- A rounded range holds the original value, has its sign, and has one end no more than twice the other.
+- Looking up a story for a reader gives only a published one's approved words. Looking one up for a representative gives only their own customer's, and never one that's still a draft.
+
+That a preview's words are its draft, filled from its description, is checked on every change.
+
+The rest is only tested. That includes turning descriptions and ranges into words, the number of digits in a range, finding repeated companies and a customer's name, who may draft and withdraw, what lists and replies show, and surviving crashes. Nothing checks that the table is honest, or what the prose gives away. NOTES.md has the open questions.
