@@ -13,8 +13,9 @@
 2. Withdrawing a piece never makes the service forget what it said.
 3. Every description and every rounded result in a piece is true of the original.
 4. Nothing is published about us unless our own representative approved those very words, and only an editor publishes them.
-5. Readers see only published pieces, and never our name, our exact figures or a draft. Another customer's representative sees no more of us than they do.
+5. Readers see only published pieces, and never our name, a draft, or more of a result than rule 7 allows. Another customer's representative sees no more of us than they do.
 6. Nobody but our own representative changes the number that we agreed.
+7. A result's slot shows no more significant digits than the draft allows, which is at most three. A result that has no more than that is shown exactly, as 7 is, or 437 with three digits. Any other becomes the range between the nearest two numbers that do, and readers can't tell where in that range it is.
 
 ## Other rules
 - One server is one publisher. The admin is trusted: they can give any account any role, including their own. An account has one role at a time, and a customer may have several representatives, any of whom can approve.
@@ -23,7 +24,7 @@
 - Size bands begin only at 1, 10, 50, 100, 250, 500, 1,000, 2,500, 5,000, 10,000, 25,000, 50,000 or 100,000 staff, and end just below one of those or not at all.
 - The most informative description is the one that fills the most slots, and then fits the fewest companies when read alone. A tie goes to the narrowest industry, then region, then band.
 - A slot that can't be filled safely reads "an undisclosed industry", "an undisclosed region" or "an undisclosed number of staff".
-- A result has up to four decimal places, and is at most a trillion either side of 0. One that's already round is printed as it is. Results' names, and results that have no slot, aren't published.
+- A result has up to four decimal places, and is at most a trillion either side of 0. Results' names, and results that have no slot, aren't published.
 - A draft gets no preview if its prose has the customer's whole name, present or former, as separate words. A short form of the name isn't noticed.
 - Revising a draft or making a new preview ends its approval. A representative sees a story, with its draft, only while it has a preview.
 - An approval counts only while its giver represents the customer. The story still shows as approved, but publishing it is refused. Another piece's release doesn't end an approval, though it may leave too few matches.

@@ -23,3 +23,47 @@ test "the published words are true of the value, and show no more digits than we
     expect end.replace("-", "").replace(".", "").trim_chars("0").size <= figure.digits
   }
 }
+
+test "a result is given exactly only if it has no more digits than were allowed" {
+  expect words(7) == "7"
+  expect words(7.0001) == "7 to 8"
+  expect words(437, 3) == "437"
+  expect words(437, 2) == "430 to 440"
+  expect words(437.5, 3) == "437 to 438"
+  expect words(-437_000, 3) == "-437,000"
+}
+
+// Writes a number of ten-thousandths one digit at a time, without the library's formatting.
+fn written(units: Int) -> Text {
+  var text = "", left = units.abs(), place = -4
+  while left > 0 or place <= 0 {
+    if place == 0 and not text.is_empty() { text.insert(0, ".") }
+    if place > 0 and place % 3 == 0 { text.insert(0, ",") }
+    if place >= 0 or left % 10 != 0 or not text.is_empty() { text.insert(0, "{left % 10}") }
+    left /= 10
+    place += 1
+  }
+
+  if units < 0 { "-{text}" } else { text }
+}
+
+expect written(-12_345_678_900) == "-1,234,567.89"
+
+// The claims on `rounded` leave few enough ranges to try them all: each round number alone, and
+// each with the next one.
+test "every range that can be published is worded as its two ends" {
+  digits: Digits = each(1, 2, 3)
+  var low = 0, step = 1
+  while low < Number(1_000_000_000_000).units {
+    if low == 10.pow(digits) * step { step *= 10 }
+    high = low + step
+    expect words(Number.units(high), digits) == written(high)
+    expect words(Number.units(-high), digits) == written(-high)
+    if step > 1 {
+      expect words(Number.units(low + 1), digits) == "{written(low)} to {written(high)}"
+      expect words(Number.units(-low - 1), digits) == "{written(-high)} to {written(-low)}"
+    }
+
+    low = high
+  }
+}
