@@ -1,6 +1,6 @@
 // What a piece says about a customer, and how many companies that could be.
 import json { Json }
-import ./companies { Company, Label }
+import ./companies { Company, Headcount, Label }
 
 // A range of staff numbers that includes both ends. With no `max`, it has no upper end.
 pub data Band { min: Int, max: Int? }
@@ -95,10 +95,54 @@ pub proof fn reading_less_is_no_worse(
 
 // ## Wording
 
-pub fn Description.industry_words(self) -> Text { @industry else "an undisclosed industry" }
-pub fn Description.region_words(self) -> Text { @region else "an undisclosed region" }
+// A label is printed as the table has it, so its words fit just the companies that were counted.
+pub fn Description.industry_words(self) -> Text {
+  claim if @industry is some(label) { result == label } else { result == "an undisclosed industry" }
+
+  @industry else "an undisclosed industry"
+}
+
+pub fn Description.region_words(self) -> Text {
+  claim if @region is some(label) { result == label } else { result == "an undisclosed region" }
+
+  @region else "an undisclosed region"
+}
+
+// What a reader can be told about a company's size.
+pub spec type SizePhrase = undisclosed | fewer_than(Int) | at_least(Int) | between(Int, Int)
+
+pub spec fn SizePhrase.words(self) -> [u8] {
+  match self {
+    :undisclosed => "an undisclosed number of staff"
+    :fewer_than(limit) => "fewer than " + decimal_with_commas(limit) + " staff"
+    :at_least(least) => decimal_with_commas(least) + " or more staff"
+    :between(least, most) =>
+      decimal_with_commas(least) + " to " + decimal_with_commas(most) + " staff"
+  }
+}
+
+pub spec fn SizePhrase.is_true_of(self, staff: Int) -> Bool {
+  match self {
+    :undisclosed => true
+    :fewer_than(limit) => staff < limit
+    :at_least(least) => staff >= least
+    :between(least, most) => least <= staff <= most
+  }
+}
+
+pub spec fn size_phrase(size: Band?) -> SizePhrase {
+  // A phrase that left out a company in the band could be false of the customer, or leave a reader
+  // with fewer companies than were counted.
+  claim every staff: Headcount { result.is_true_of(staff) == band_fits(size, staff) }
+
+  band = size else return :undisclosed
+  most = band.max else return :at_least(band.min)
+  if band.min <= 1 { :fewer_than(most + 1) } else { :between(band.min, most) }
+}
 
 pub fn Description.size_words(self) -> Text {
+  claim result == size_phrase(@size).words()
+
   band = @size else return "an undisclosed number of staff"
   most = band.max else return "{band.min.with_commas()} or more staff"
   if band.min <= 1 { return "fewer than {(most + 1).with_commas()} staff" }
