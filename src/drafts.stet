@@ -1,10 +1,12 @@
 // A marketer's draft, and how its slots are filled. The slots are {industry}, {region}, {size} and
 // {result:NAME}, and a brace that's meant as itself is doubled.
+part filling
+
 import error
 import json { Json }
 import unicode
 import ./companies { Name }
-import ./descriptions { Description }
+import ./descriptions { Description, size_phrase }
 import ./rounding { Figure, Rounded }
 import ./search { Wanted }
 
@@ -25,8 +27,25 @@ type Part = prose(Text) | industry | region | size | figure(Rounded)
 // filling it can't show them.
 pub type Template { title: List<Part>, body: List<Part> }
 
+// The words that a reader would get. Fails as `template` does.
+pub fn Draft.wording(self, description: Description) -> Wording {
+  claim succeeds == (is_well_formed(@title, @results) and is_well_formed(@body, @results))
+  claim if succeeds { result.title == filled(@title, @results, description) }
+  claim if succeeds { result.body == filled(@body, @results, description) }
+
+  @template().fill(description)
+}
+
 // Fails with a 400 if a slot is misspelled, since it would otherwise be published as it stands.
 pub fn Draft.template(self) -> Template {
+  claim succeeds == (is_well_formed(@title, @results) and is_well_formed(@body, @results))
+  claim if succeeds {
+    every description: Description {
+      joined(result.title, description) == filled(@title, @results, description)
+        and joined(result.body, description) == filled(@body, @results, description)
+    }
+  }
+
   Template {
     title: parse(@title, @results) catch e { fail error.with_field(e, "title") },
     body: parse(@body, @results) catch e { fail error.with_field(e, "body") },
@@ -34,8 +53,22 @@ pub fn Draft.template(self) -> Template {
 }
 
 fn parse(text: Str, results: Results) -> List<Part> {
+  claim succeeds == is_well_formed(text, results)
+  claim if succeeds {
+    every description: Description {
+      joined(result, description) == filled(text, results, description)
+    }
+  }
+
   var parts = List<Part>(), rest = text
   while rest.find_in(braces) is some(at) {
+    invariant is_well_formed(rest, results) == is_well_formed(text, results)
+    invariant every description: Description {
+      joined(parts, description) + filled(rest, results, description)
+        == filled(text, results, description)
+    }
+
+    proof prose_is_kept(rest, at, results)
     parts.push(:prose(rest[..at]))
     rest = rest[at..]
     if rest.starts_with(`{{`) or rest.starts_with("}}") {
@@ -49,6 +82,7 @@ fn parse(text: Str, results: Results) -> List<Part> {
     }
   }
 
+  proof prose_is_kept(rest, rest.size, results)
   parts.push(:prose(rest))
   parts
 }
@@ -56,6 +90,13 @@ fn parse(text: Str, results: Results) -> List<Part> {
 const braces = ascii_set(`{}`)
 
 fn slot(name: Str, results: Results) -> Part {
+  claim succeeds == is_slot(name, results)
+  claim if succeeds {
+    every description: Description {
+      part_words(result, description) == slot_words(name, results, description)
+    }
+  }
+
   if name.strip_prefix("result:") is some(key) {
     figure = results.get(key)
       else fail error.bad_request("has a slot for a result that isn't given", code: "bad_slot")
@@ -80,6 +121,8 @@ pub fn Template.fill(self, description: Description) -> Wording {
 }
 
 fn fill_parts(parts: [Part], description: Description) -> Text {
+  claim result == joined(parts, description)
+
   var text = ""
   for part in parts {
     match part {

@@ -5,7 +5,7 @@ fn draft(body: Body) -> Draft {
 }
 
 fn filled(body: Body, description: Description = Description {}) -> Text {
-  draft(body).template().fill(description).body
+  draft(body).wording(description).body
 }
 
 const every_slot: Body = `In {industry}, in {region}, with {size}, it saved {result:saved}%.`
@@ -20,6 +20,26 @@ test "each slot is filled from the description or a rounded result" {
   expect filled(every_slot, description)
     == "In insurance, in Europe, with 500 to 999 staff, it saved 40 to 50%."
   expect filled(`{industry} / {region}`) == "an undisclosed industry / an undisclosed region"
+}
+
+test "each result's slot gets its own range, in the title and in the body" {
+  results: Results = Map.of_pairs([
+    ("cost", Figure { value: -43.7 }),
+    ("costs", Figure { value: 1_234, digits: 2 }),
+    ("size", Figure { value: 7 }),
+    ("unused", Figure { value: 5_555 }),
+  ])
+
+  several = Draft {
+    title: `{result:costs} in {region}`,
+    body: `{result:size}|{size}|{{{result:cost}}}|{result:costs}|{result:cost}`,
+    results,
+  }
+
+  expect several.wording(Description { region: "Europe" }) == Wording {
+    title: "1,200 to 1,300 in Europe",
+    body: `7|an undisclosed number of staff|{-50 to -40}|1,200 to 1,300|-50 to -40`,
+  }
 }
 
 test "a label that looks like a slot isn't filled again" {
