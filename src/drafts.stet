@@ -116,7 +116,7 @@ pub fn Template.wanted(self) -> Wanted {
   Wanted { industry: parts.has(:industry), region: parts.has(:region), size: parts.has(:size) }
 }
 
-pub fn Template.fill(self, description: Description) -> Wording {
+fn Template.fill(self, description: Description) -> Wording {
   Wording { title: fill_parts(@title, description), body: fill_parts(@body, description) }
 }
 

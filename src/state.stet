@@ -80,16 +80,19 @@ pub State is saved_state.Stored {
       tx.keeps_rule("only a customer's representative changes its number", number_is_customers)
     proved require kept_number_is_customers
 
-    // The rules below judge a preview's description, so this one ties its words to that.
+    // The rules below judge a preview's description, so this one ties its words to that. The claims
+    // on `Draft.wording` say what the words are.
     words_follow_draft = stories.all_changes(before.stories, (_, was, now) => {
       story = now else return true
       preview = story.preview() else return true
       if was?.preview() == preview and was?.draft == story.draft { return true }
-      template = story.draft.template() catch _ { return false }
-      preview.wording == template.fill(preview.description)
+      wording = story.draft.wording(preview.description) catch _ { return false }
+      preview.wording == wording
     })
 
-    tx.guard_rule("a preview is its draft, filled from its description", words_follow_draft)
+    kept_words_follow_draft =
+      tx.keeps_rule("a preview is its draft, filled from its description", words_follow_draft)
+    proved require kept_words_follow_draft
 
     approval_is_customers = stories.all_changes(before.stories, (_, was, now) => {
       some(Story { customer, stage: :approved(approval), .. }) = now else return true

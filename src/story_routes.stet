@@ -5,7 +5,7 @@ import server/http { Created, Reply, Request, Response, SignedIn }
 import server/verbs { Verbs }
 import ./customers { company_in, too_few_matches }
 import ./descriptions { Description }
-import ./drafts { Draft, Wording }
+import ./drafts { Draft }
 import ./paging { Paging }
 import ./search { best_description }
 import ./state { database, State, Viewer }
@@ -122,7 +122,7 @@ fn delete(caller: SignedIn<Text>, request: Request, id: Str) -> Response {
 
 // ## Previews
 
-data Proposal { draft: Draft, description: Description, wording: Wording }
+data Proposal { draft: Draft, description: Description }
 
 fn propose(state: State, viewer: Viewer, id: Str) -> Proposal {
   story = state.unreleased_story(viewer, id)
@@ -140,13 +140,13 @@ fn propose(state: State, viewer: Viewer, id: Str) -> Proposal {
     company,
     template.wanted(),
   ) else fail too_few_matches()
-  Proposal { draft: story.draft, description, wording: template.fill(description) }
+  Proposal { draft: story.draft, description }
 }
 
 // The search comes before the change, so that other writers don't wait for it. If the table or
 // what's known changes meanwhile, the check at the release notices, as it does any later change.
 fn make_preview(caller: SignedIn<Text>, request: Request, id: Str) -> Response {
-  Proposal { draft, description, wording } =
+  Proposal { draft, description } =
     database.read(request, state => propose(state, state.viewer(caller, :draft), id))
 
   database.write(request, caller, (state, tx) => {
@@ -156,6 +156,7 @@ fn make_preview(caller: SignedIn<Text>, request: Request, id: Str) -> Response {
       fail error.conflict("the draft was revised meanwhile", code: "draft_changed")
     }
 
+    wording = story.draft.wording(description)
     story.stage = :previewed(Preview { id: tx.new_id(), description, wording })
     state.put_story(id, story)
     http.json_of(200, view(state, viewer, id))
