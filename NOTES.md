@@ -16,6 +16,7 @@
 5. Readers see only published pieces, and never our name, a draft, or more of a result than rule 7 allows. Another customer's representative sees no more of us than they do.
 6. Nobody but our own representative changes the number that we agreed.
 7. A result's slot shows no more significant digits than the draft allows, which is at most three. A result that has no more than that is shown exactly, as 7 is, or 437 with three digits. Any other becomes the range between the nearest two numbers that do, and readers can't tell where in that range it is.
+8. Only an editor or our own representative withdraws a piece about us. Only a marketer adds or renames a customer, or writes, revises, previews or deletes a draft. An approval is ended only by a marketer or our own representative, and a story never passes to another customer.
 
 ## Other rules
 - One server is one publisher. The admin is trusted: they can give any account any role, including their own. An account has one role at a time, and a customer may have several representatives, any of whom can approve.

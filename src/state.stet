@@ -157,6 +157,56 @@ pub State is saved_state.Stored {
       tx.keeps_rule("a released story can only be withdrawn", release_is_final)
     proved require kept_release_is_final
 
+    // These name the roles themselves, so that a slip in `may` can't change them too.
+    withdrawal_is_allowed = stories.all_changes(before.stories, (_, _, now) => {
+      some(Story { customer, stage: :withdrawn(_), .. }) = now else return true
+      author == :editor or represents(author, customer)
+    })
+
+    kept_withdrawal_is_allowed =
+      tx.keeps_rule("only an editor or the customer withdraws a story", withdrawal_is_allowed)
+    proved require kept_withdrawal_is_allowed
+
+    drafts_are_marketers = stories.all_changes(before.stories, (_, was, now) => {
+      author == :marketer or (was?.draft == now?.draft and was?.preview() == now?.preview())
+    })
+
+    kept_drafts_are_marketers =
+      tx.keeps_rule("only a marketer writes, previews or deletes a draft", drafts_are_marketers)
+    proved require kept_drafts_are_marketers
+
+    // A marketer ends an approval by revising the draft or making a new preview.
+    approval_ends_properly = stories.all_changes(before.stories, (_, was, now) => {
+      some(Story { customer, stage: :approved(_), .. }) = was else return true
+      now?.release() is not none or author == :marketer or represents(author, customer)
+    })
+
+    kept_approval_ends_properly =
+      tx.keeps_rule("only a marketer or the customer ends an approval", approval_ends_properly)
+    proved require kept_approval_ends_properly
+
+    // Another customer's representative could read a story that was moved to them.
+    story_keeps_customer = stories.all_changes(before.stories, (_, was, now) => {
+      story = now else return true
+      if was is some(earlier) {
+        earlier.customer == story.customer
+      } else {
+        customers.has(story.customer)
+      }
+    })
+
+    kept_story_keeps_customer =
+      tx.keeps_rule("a story is about one customer for good", story_keeps_customer)
+    proved require kept_story_keeps_customer
+
+    names_are_marketers = customers.all_changes(before.customers, (_, was, now) => {
+      author == :marketer or was?.name == now?.name
+    })
+
+    kept_names_are_marketers =
+      tx.keeps_rule("only a marketer adds or renames a customer", names_are_marketers)
+    proved require kept_names_are_marketers
+
     tx.guard_rule(
       "there are at most 10,000 customers",
       customers.size() <= 10_000,

@@ -187,3 +187,70 @@ test "a release is never forgotten or changed" {
   set_stage(edit released, withdrawn)
   expect refusal(released, "ed", publish_norwegian) == changed
 }
+
+test "only an editor or the customer withdraws a story" {
+  var released = staffed()
+  publish_norwegian(edit released)
+  who = each("ed", "rita", "mia", "rolf", "admin", "")
+  refused =
+    refusal(released, who, state => set_stage(edit state, :withdrawn(release_of(norwegian))))
+  if who is "ed" | "rita" {
+    expect refused is none
+  } else {
+    expect refused == "only an editor or the customer withdraws a story"
+  }
+}
+
+test "only a marketer writes, previews or deletes a draft" {
+  revised = Story { ..drafted, draft: Draft { title: "New", body: "New" } }
+  (who, (before, story)) = (
+    each("mia", "ed", "rita", "rolf", "admin", ""),
+    each<(State, Story?)>(
+      (staffed(), drafted),
+      (with_story(:draft), revised),
+      (with_story(:draft), Story { ..drafted, stage: :previewed(norwegian) }),
+      (with_story(:previewed(norwegian)), drafted),
+      (with_story(:draft), none),
+    ),
+  )
+
+  refused = refusal(before, who, state => {
+    if story is some(saved) { state.put_story("s", saved) } else { state.remove_story("s") }
+  })
+
+  if who == "mia" {
+    expect refused is none
+  } else {
+    expect refused == "only a marketer writes, previews or deletes a draft"
+  }
+}
+
+fn end_approval(edit state: State) { set_stage(edit state, :previewed(norwegian)) }
+
+test "only a marketer or the customer ends an approval" {
+  ready = with_story(approved(norwegian))
+  expect refusal(ready, each("mia", "rita"), end_approval) is none
+  expect refusal(ready, each("ed", "rolf", "admin", ""), end_approval)
+    == "only a marketer or the customer ends an approval"
+}
+
+test "a story is about one customer for good" {
+  (rule, moved) = ("a story is about one customer for good", Story { ..drafted, customer: "birch" })
+  var before = with_story(:draft)
+  expect refusal(before, "mia", state => state.add_story("new", moved)) == rule
+
+  before.put_customer("birch", Customer { name: "birch Group", minimum: 3 })
+  expect refusal(before, "mia", state => state.add_story("new", moved)) is none
+  expect refusal(before, "mia", state => state.put_story("s", moved)) == rule
+}
+
+test "only a marketer adds or renames a customer" {
+  (id, row) =
+    (each("fjord", "birch"), Customer { ..fjord, name: "Polaris", former_names: [fjord.name] })
+  expect refusal(staffed(), "mia", state => state.put_customer(id, row)) is none
+  expect refusal(
+    staffed(),
+    each("ed", "rita", "rolf", "admin", ""),
+    state => state.put_customer(id, row),
+  ) == "only a marketer adds or renames a customer"
+}
