@@ -26,7 +26,7 @@
 - The most informative description is the one that fills the most slots, and then fits the fewest companies when read alone. A tie goes to the narrowest industry, then region, then band.
 - A slot that can't be filled safely reads "an undisclosed industry", "an undisclosed region" or "an undisclosed number of staff".
 - A result has up to four decimal places, and is at most a trillion either side of 0. Results' names, and results that have no slot, aren't published.
-- A draft gets no preview if its prose has the customer's whole name, present or former, as separate words. A short form of the name isn't noticed.
+- A story is neither previewed nor published if it has the customer's whole name, present or former, as separate words. That includes words that come from a slot. A short form of the name isn't noticed, and a piece stays up if the customer later takes a name that's in it.
 - Revising a draft or making a new preview ends its approval. A representative sees a story, with its draft, only while it has a preview.
 - An approval counts only while its giver represents the customer. The story still shows as approved, but publishing it is refused. Another piece's release doesn't end an approval, though it may leave too few matches.
 - A withdrawn story can't be published again or deleted, and a customer can't be deleted.

@@ -14,12 +14,21 @@ pub data Customer {
   known: List<Description> = [],  // what every piece that was ever released has said, once each
 }
 
-pub fn Customer.names(self) -> List<Name> { @former_names + [@name] }
+pub fn Customer.names(self) -> List<Name> {
+  claim every name: Name {
+    result.has(name) == (name == @name or @former_names.has(name))
+  }
+
+  @former_names + [@name]
+}
 
 // Takes the name that a new table gives the customer, which has the id `id`, and returns whether
 // that's a change. Fails if the table has one of its names under another id, since that row could
 // become a second customer about which nothing seemed to be known.
 pub fn Customer.follow(edit self, id: Str, directory: Directory) -> Bool {
+  claim @name == old @name or @former_names.has(old @name)
+  claim every earlier in old @former_names { @former_names.has(earlier) }
+
   for name in @names() {
     if directory.row_named(name) is some(listed) and listed.id != id {
       moved = error.conflict("has the name of a customer with another id", code: "customer_moved")
@@ -42,6 +51,10 @@ pub fn company_in(companies: [Company], id: Str) -> Company {
 
 pub fn too_few_matches() -> error.Error {
   error.conflict("too few companies in the table would match", code: "too_few_matches")
+}
+
+pub fn names_customer() -> error.Error {
+  error.conflict("the story has the customer's name in it", code: "names_customer")
 }
 
 // Adds `description` to what's known, and returns how many companies all of that then matches. The

@@ -116,7 +116,7 @@ pub fn Template.wanted(self) -> Wanted {
   Wanted { industry: parts.has(:industry), region: parts.has(:region), size: parts.has(:size) }
 }
 
-fn Template.fill(self, description: Description) -> Wording {
+pub fn Template.fill(self, description: Description) -> Wording {
   Wording { title: fill_parts(@title, description), body: fill_parts(@body, description) }
 }
 
@@ -137,14 +137,23 @@ fn fill_parts(parts: [Part], description: Description) -> Text {
   text
 }
 
-// Whether the prose has one of `names` as whole words, whatever their case and punctuation.
+// Whether the prose has one of `names`, even right beside a slot.
 pub fn Template.mentions(self, names: [Name]) -> Bool {
   var prose = ""
   for part in @title + @body {
     if part is :prose(words) { prose.add("{words} ") }
   }
 
-  searched = spaced_words(prose)
+  has_name(prose, names)
+}
+
+// Whether a reader would find one of `names`. A slot can supply part of one, as in
+// "Fjord {industry}".
+pub fn Wording.mentions(self, names: [Name]) -> Bool { has_name("{@title} {@body}", names) }
+
+// Whether `text` has one of `names` as whole words, whatever their case and punctuation.
+fn has_name(text: Str, names: [Name]) -> Bool {
+  searched = spaced_words(text)
   names.map(name => spaced_words(name)).any(name => not name.is_blank() and searched.contains(name))
 }
 

@@ -3,6 +3,7 @@ import error
 import json { Json }
 import server/http { Request, Response, SignedIn }
 import server/verbs { Verbs }
+import ./customers { names_customer }
 import ./state { database }
 import ./stories { Approval, Preview, Release }
 import ./story_routes { view }
@@ -55,7 +56,10 @@ fn publish(caller: SignedIn<Text>, request: Request, id: Str, seen: Seen) -> Res
       else fail error.conflict("it needs its customer's approval", code: "not_approved")
     seen.confirm(approval.preview)
 
+    // The customer may have been renamed since the preview.
     var customer = state.customer(viewer, story.customer)
+    if approval.preview.wording.mentions(customer.names()) { fail names_customer() }
+
     rows = state.company_table(viewer)
     matches = customer.disclose(rows.value, story.customer, approval.preview.description)
     story.stage = :published(Release {

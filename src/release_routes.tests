@@ -161,3 +161,15 @@ test "a representative sees what's known, and how many companies a preview would
     expect rita.get(first.path).int_at("preview.matches") == 3
   })
 }
+
+test "a story isn't published if the customer has since taken a name that's in it" {
+  with_server(() => {
+    office = open_office()
+    rita = office.add_customer("fjord", 3)
+    (named, other) = (office.approved(rita, "Project Polaris"), office.approved(rita, "A project"))
+    renamed = table_json(market()).replace("fjord Group", "Polaris")
+    expect office.marketer.put("/companies", renamed).status() == 200
+    expect named.publish(office.editor).text_at("error") == "names_customer"
+    expect other.publish(office.editor).status() == 200
+  })
+}

@@ -138,9 +138,22 @@ pub State is saved_state.Stored {
       tx.keeps_rule("a released description is true of the customer", release_is_true)
     proved require kept_release_is_true
 
+    release_is_nameless = stories.all_changes(before.stories, (_, was, now) => {
+      (id, release) = new_release(was, now) else return true
+      customer = customers.get(id) else return false
+      not release.approval.preview.wording.mentions(customer.names())
+    })
+
+    kept_release_is_nameless =
+      tx.keeps_rule("a release doesn't have the customer's name in it", release_is_nameless)
+    proved require kept_release_is_nameless
+
     nothing_forgotten = customers.all_changes(before.customers, (_, was, now) => {
       earlier = was else return true
-      now is some(later) and earlier.known.all(description => later.known.has(description))
+      later = now else return false
+      earlier.known.all(description => later.known.has(description))
+        and (later.name == earlier.name or later.former_names.has(earlier.name))
+        and earlier.former_names.all(name => later.former_names.has(name))
     })
 
     kept_nothing_forgotten =

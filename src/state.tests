@@ -168,6 +168,26 @@ test "a release is true, is recorded as known, and leaves a large enough crowd" 
   ])) == "a released description is true of the customer"
 }
 
+test "a release doesn't have a present or a former name of the customer in it" {
+  named =
+    each(Customer { ..fjord, name: "In Norway" }, Customer { ..fjord, former_names: ["STORY"] })
+  var ready = with_story(approved(norwegian))
+  ready.put_customer("fjord", named)
+  refused = refusal(ready, "ed", state => {
+    set_stage(edit state, :published(release_of(norwegian)))
+    state.put_customer("fjord", Customer { ..named, known: [norwegian.description] })
+  })
+
+  expect refused == "a release doesn't have the customer's name in it"
+}
+
+test "a customer's former name is never forgotten" {
+  expect refusal(staffed(), "mia", state => state.put_customer("fjord", Customer {
+    ..fjord,
+    name: "Polaris",
+  })) == "what's known about a customer is never forgotten"
+}
+
 test "a release is never forgotten or changed" {
   var released = staffed()
   publish_norwegian(edit released)

@@ -3,7 +3,7 @@ import error
 import json { Json }
 import server/http { Created, Reply, Request, Response, SignedIn }
 import server/verbs { Verbs }
-import ./customers { company_in, too_few_matches }
+import ./customers { company_in, names_customer, too_few_matches }
 import ./descriptions { Description }
 import ./drafts { Draft }
 import ./paging { Paging }
@@ -129,9 +129,7 @@ fn propose(state: State, viewer: Viewer, id: Str) -> Proposal {
   (customer, rows) = (state.customer(viewer, story.customer), state.company_table(viewer))
   company = company_in(rows.value, story.customer)
   template = story.draft.template()
-  if template.mentions(customer.names()) {
-    fail error.conflict("the draft has the customer's name in it", code: "names_customer")
-  }
+  if template.mentions(customer.names()) { fail names_customer() }
 
   description = best_description(
     rows.value,
@@ -140,6 +138,7 @@ fn propose(state: State, viewer: Viewer, id: Str) -> Proposal {
     company,
     template.wanted(),
   ) else fail too_few_matches()
+  if template.fill(description).mentions(customer.names()) { fail names_customer() }
   Proposal { draft: story.draft, description }
 }
 

@@ -75,3 +75,21 @@ test "a draft that's revised during the search doesn't get the old one's preview
     expect saved.text_at("status") == "draft" or saved.text_at("preview.body") == "New"
   })
 }
+
+test "there's no preview in which a slot's words complete the customer's name" {
+  (name, body) = each(
+    ("Fjord Insurance", `Fjord {industry} saved money`),
+    ("Norway Mutual", `A {region} mutual saved money`),
+    ("Norway Insurance", `A {region} {industry} firm`),
+  )
+
+  with_server(() => {
+    office = open_office()
+    table = table_json(market()).replace("fjord Group", name).replace("Sweden", "Norway")
+    expect office.marketer.put("/companies", table).status() == 200
+    _ = office.add_customer("fjord", 2)
+    story = office.draft("fjord", body)
+    expect office.marketer.post("{story}/preview", "").text_at("error") == "names_customer"
+    expect office.marketer.get(story).text_at("status") == "draft"
+  })
+}
