@@ -39,6 +39,8 @@ pub fn State.viewer(self, caller: http.SignedIn<Text>, action: Action) -> Viewer
 pub fn State.writer(self, tx: Tx, action: Action) -> Viewer { @admit(tx.user_id, action) }
 
 fn State.admit(self, member_id: Str, action: Action) -> Viewer {
+  claim if succeeds { @roles.get(member_id) == result.role }
+
   if @roles.get(member_id) is some(role) and may(role, action) { return Viewer { role } }
   fail error.forbidden("your role doesn't allow that", code: "not_allowed")
 }
@@ -93,6 +95,10 @@ pub fn State.customer_ids(self, viewer: Viewer) -> List<Text> {
 }
 
 pub fn State.customer_page(self, viewer: Viewer, paging: Paging) -> store.Page<(Text, Customer)> {
+  claim if viewer.role is :representative(own) {
+    every item in result.items { item.0 == own }
+  }
+
   @customers.all().page<(Text, Customer)>(paging.from, paging.limit, (id, customer) => {
     if viewer.works_with(id) { (id, customer) } else { none }
   })
@@ -136,6 +142,10 @@ pub fn State.story_page(
   customer_id: Str,
   paging: Paging,
 ) -> store.Page<(Text, Story)> {
+  claim if succeeds and viewer.role is :representative(own) {
+    every item in result.items { item.1.customer == own and item.1.stage is not :draft }
+  }
+
   _ = @customer(viewer, customer_id)
   rows = @stories.all_with_key(it => it.customer, customer_id)
   rows.page<(Text, Story)>(paging.from, paging.limit, (id, story) => {
@@ -148,7 +158,7 @@ pub fn State.story_page(
 pub fn State.article(self, id: Str) -> Article? {
   claim (result is not none) == (@stories.get(id)?.stage is some(:published(_)))
   claim if result is some(article) and @stories.get(id)?.stage is some(:published(release)) {
-    article.wording == release.approval.preview.wording
+    article.wording == release.approval.preview.wording and article.published_at == release.at
   }
 
   (try @stories.get(id)).article()
@@ -156,12 +166,23 @@ pub fn State.article(self, id: Str) -> Article? {
 
 // Newest first.
 pub fn State.article_page(self, paging: Paging) -> store.Page<(Text, Article)> {
+  claim every item in result.items { @article(item.0) == item.1 }
+
   rows = @stories.all_by(it => it.published_at).reversed()
   rows.page<(Text, Article)>(paging.from, paging.limit, (id, story) => (id, try story.article()))
 }
 
 // The ids of the other published stories about the same customer as this published one.
 pub fn State.linked_articles(self, id: Str) -> List<Text> {
+  claim every other: Text { result.has(other) == @are_linked(id, other) }
+
   some(Story { customer, stage: :published(_), .. }) = @stories.get(id) else return []
   @stories.all_with_key(it => it.published_about, customer).keys().filter(other => other != id)
+}
+
+pub spec fn State.are_linked(self, id: Str, other: Str) -> Bool {
+  other != id
+    and @stories.row(id) is some(Story { customer, stage: :published(_), .. })
+    and @stories.row(other) is some(Story { customer: others, stage: :published(_), .. })
+    and customer == others
 }

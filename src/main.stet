@@ -13,6 +13,7 @@ import server/saved_state
 import ./accounts
 import ./customer_routes
 import ./people
+import ./privacy
 import ./public_routes
 import ./release_routes
 import ./state { admin_level, database }
