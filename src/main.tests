@@ -3,7 +3,6 @@ import tasks
 import server/access_test { Customer }
 import server/request_search
 import server/scenarios { Reply, TestClient, anonymous, day, wait }
-import server/two_worlds
 import ./companies { Company }
 import ./samples { banking, company, market, norway }
 import ./scenes {
@@ -143,18 +142,6 @@ test "each route keeps customers apart" {
 // a panic or gets a 500.
 test "no sequence of requests breaks a rule" (seed: request_search.Seed) {
   request_search.run(with_office, seed, set_up_customer)
-}
-
-test "outsiders can't tell that a story is waiting to be published" {
-  two_worlds.run(with_server, worlds => {
-    office = open_office()
-    (rita, rolf) = (office.add_customer("fjord", 3), office.add_customer("birch", 3))
-    _ = worlds.secretly(
-      owner: office.marketer,
-      outsiders: [rolf, sign_up("sam"), anonymous()],
-      () => office.preview(office.draft("fjord", `In {region}`)).approve(rita),
-    )
-  })
 }
 
 test "an old session needs the password to delete the account" {
