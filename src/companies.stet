@@ -36,9 +36,21 @@ pub data Listed { at: Size, id: Text }
 // Fails with a 400 if two rows share an id or a name. A company that was listed twice would make a
 // crowd look larger than it is.
 pub fn Directory.new(companies: [Company]) -> Directory {
+  claim succeeds == every at in 0..companies.size { not is_repeat(companies, at) }
+
   var directory = Directory {}
   for at, company in companies {
+    invariant every i in 0..at { not is_repeat(companies, i) }
+    invariant every id: Text {
+      directory.names.has(id) == any i in 0..at { companies[i].id == id }
+    }
+
+    invariant every text: Text {
+      directory.rows.has(text) == any i in 0..at { name_key(companies[i].name) == text }
+    }
+
     key = name_key(company.name)
+    prove is_repeat(companies, at) == (directory.names.has(company.id) or directory.rows.has(key))
     if directory.names.has(company.id) or directory.rows.has(key) {
       repeated = error.bad_request("has the id or the name of an earlier row", code: "listed_twice")
       fail error.with_field(repeated, "companies[{at}]")
@@ -49,6 +61,13 @@ pub fn Directory.new(companies: [Company]) -> Directory {
   }
 
   directory
+}
+
+spec fn is_repeat(companies: [Company], at: Int) -> Bool {
+  row = companies.get(at) else return false
+  any earlier in companies[..at] {
+    earlier.id == row.id or name_key(earlier.name) == name_key(row.name)
+  }
 }
 
 pub fn Directory.name_of(self, id: Str) -> Name? { @names.get(id) }

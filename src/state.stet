@@ -72,6 +72,14 @@ pub State is saved_state.Stored {
       tx.keeps_rule("only a marketer supplies the table", table_is_marketers)
     proved require kept_table_is_marketers
 
+    // A release counts rows, so a repeated one would make a crowd look larger than it is.
+    ids_are_unique = tables.all_changes(before.tables, (_, _, now) => {
+      rows = now else return true
+      Set.of(rows.value.map(company => company.id)).size == rows.value.size
+    })
+
+    tx.guard_rule("the table has each id once", ids_are_unique)
+
     number_is_customers = customers.all_changes(before.customers, (id, was, now) => {
       was is none or was?.minimum == now?.minimum or represents(author, id)
     })

@@ -41,6 +41,12 @@ test "only a marketer supplies the table" {
     == "only a marketer supplies the table"
 }
 
+test "the table has each id once" {
+  expect refusal(staffed(), "mia", state => state.put_table(Frozen.of(market().reversed()))) is none
+  expect refusal(staffed(), "mia", state => state.put_table(Frozen.of(market() + market()[3..4])))
+    == "the table has each id once"
+}
+
 fn lower_minimum(edit state: State) {
   state.put_customer("fjord", Customer { ..fjord, minimum: 2 })
 }
