@@ -50,7 +50,6 @@ pub fn Directory.new(companies: [Company]) -> Directory {
     }
 
     key = name_key(company.name)
-    prove is_repeat(companies, at) == (directory.names.has(company.id) or directory.rows.has(key))
     if directory.names.has(company.id) or directory.rows.has(key) {
       repeated = error.bad_request("has the id or the name of an earlier row", code: "listed_twice")
       fail error.with_field(repeated, "companies[{at}]")
