@@ -7,6 +7,7 @@
 - **Who agrees the number?** A marketer enters it along with the customer. From then on only that customer's representatives can change it, and they see it beside each preview.
 - **What if a new table leaves published details matching too few companies?** The promise is made "at release", so those pieces stay up. Nothing more about that customer is released while it lasts.
 - **Should the choice of description itself be hidden?** Someone who has the table and knows that the service picks the narrowest safe description may rule out companies that would have been described differently. The spec only asks that enough companies match, so this isn't defended against.
+- **Is a customer's row secret from the counts?** Another customer's descriptions, and the numbers of matches that its representative sees, come from the whole table, which includes our row. They don't say which rows were counted, or which are customers, so this is allowed under rule 5.
 
 ## Rules that must always hold
 1. When a piece about us is released, everything released about us, read together, fits at least the agreed number of companies in the table.
@@ -29,6 +30,7 @@
 - A story is neither previewed nor published if it has the customer's whole name, present or former, as separate words. That includes words that come from a slot. A short form of the name isn't noticed, and a piece stays up if the customer later takes a name that's in it.
 - Revising a draft or making a new preview ends its approval. A representative sees a story, with its draft, only while it has a preview.
 - An approval counts only while its giver represents the customer. The story still shows as approved, but publishing it is refused. Another piece's release doesn't end an approval, though it may leave too few matches.
+- A story's id, which is public once it's published, shows when its draft was first saved.
 - A withdrawn story can't be published again or deleted, and a customer can't be deleted.
 - A table is refused if two rows share an id or a name, ignoring case and spacing, or if a customer's present or former name is under another id. A new name under a customer's id renames it. A company whose id and name both change can't be recognized, and would start with nothing known.
 - While a customer is missing from the table, nothing about it is previewed or published.

@@ -62,22 +62,37 @@ A representative reaches only their own customer. Lists take `limit`, and `from`
 
 - **A company** has an `id` that stays the same from one table to the next, such as its registration number. Its `industry` and `region` each list 1 to 6 true labels, narrowest first, worded as they should be printed.
 - **A draft's slots** are `{industry}`, `{region}`, `{size}` and `{result:NAME}`. Write `{{` or `}}` for a brace.
-- **A result** has a `value`, and becomes a range with one significant digit, or with `digits` of them, up to 3.
+- **A result** has a `value`, and becomes a range with one significant digit, or with `digits` of them, up to 3. One that has no more digits than that is printed as it is.
 - **The limits** are 20,000 companies, 10,000 customers, 500 stories for each, and 50,000 bytes and 100 results in a draft.
 
 ## What's proved, and what isn't
 
 These are proved for every route and every input, trusting the libraries for storage and sign-in:
-- At each release, the descriptions in all of that customer's stories, published or withdrawn, together fit at least the agreed number of companies in the table. So does any selection of them.
+- At each release, the descriptions in all of that customer's stories, published or withdrawn, together fit at least the agreed number of rows in the table. So does any selection of them.
 - A released description is true of the customer's row in that table.
-- Only an editor publishes, and only the very preview that the customer's representative approved. A released story can then only be withdrawn.
-- Only a customer's representative changes its number, only a marketer changes the table, and only the admin gives out roles.
+- A preview's words are its draft's prose, unchanged but for doubled braces, with each slot filled from the preview's description or from the result that the slot names.
+- Nothing is released in which a search finds the customer's present or former name, and no former name is forgotten. The search itself is only tested.
+- Only an editor publishes, and only the very preview that the customer's representative approved. A released story can then only be withdrawn, by an editor or that customer's representative.
+- Only a marketer changes the table, adds or renames a customer, or writes, revises, previews or deletes a draft. Only a marketer or the customer's representative ends an approval, and no story passes to another customer.
+- Only a customer's representative changes its number, and only the admin gives out roles.
+
+Those are about each change as it's made, so they say nothing of a story that an earlier version released.
 
 These are proved of the functions that do the work:
 - The search finds a description unless what's already known fits too few companies. No other that's true and safe, and uses the draft's slots and the fixed size bands, fills more slots, or fills as many and fits fewer companies.
-- A rounded range holds the original value, has its sign, and has one end no more than twice the other.
-- Looking up a story for a reader gives only a published one's approved words. Looking one up for a representative gives only their own customer's, and never one that's still a draft.
+- A label is printed as it stands, and the words for a size are true of just the companies in its band. A draft can be filled unless it has a stray brace, an unknown slot or a slot for a missing result.
+- A result's range runs between the nearest numbers, below and above it, that have no more than the allowed digits. So it holds the value, gives it exactly only if it has no more digits than that, and is the same for every value strictly inside it. It has the value's sign, and one end is no more than twice the other. Printing the two ends is only tested, though for every range that there can be.
+- The check on a table refuses it just when two rows have the same id or the same name. Which spellings count as the same name is only tested.
+- A story's public page exists just while it's published, has its approved words, and links to exactly the other published stories about that customer. Each entry in the public list is a published story, with its approved title. Neither reply changes if a customer's record or the table does.
+- Looking up or listing customers or stories for a representative gives only their own customer's, and never a story that's still a draft.
 
-That a preview's words are its draft, filled from its description, is checked on every change.
+Those proofs stop at the functions. That each handler calls the right one, with the right caller, and sends what it returns, is only tested.
 
-The rest is only tested. That includes turning descriptions and ranges into words, the number of digits in a range, finding repeated companies and a customer's name, who may draft and withdraw, what lists and replies show, and surviving crashes. Nothing checks that the table is honest, or what the prose gives away. NOTES.md has the open questions.
+It's checked on every change that the table has each id once, and that the limits on customers and stories are kept.
+
+The rest is only tested. That includes:
+- That no reply to a reader, or to another customer's representative, gives away a result's later digits, the customer's name, more of its row than was published, which company a story is about, that a company is a customer, or a story that's waiting or withdrawn. Each is tried on one or two examples, and timing isn't compared.
+- That the public list is complete and in order, and who may read the table.
+- That a valid request is accepted, that a customer follows its name in the table, and surviving crashes.
+
+Nothing checks that the table is honest, or what the prose gives away, such as an exact figure that's typed into it. NOTES.md has the open questions.
