@@ -2,6 +2,7 @@
 import error
 import json { Json }
 import unicode
+import ./names { name_key }
 
 pub const max_companies = 20_000
 const max_labels = 6
@@ -25,9 +26,6 @@ pub Company is Json
 fn is_tidy(text: Str, max_size: Int) -> Bool {
   1 <= text.size <= max_size and unicode.trim(text) == text
 }
-
-// Two names are the same if they differ only in case, spacing or Unicode form.
-fn name_key(name: Str) -> Text { unicode.words(unicode.name_key(name)).join(" ") }
 
 // A table's rows, by id and by name.
 pub type Directory { names: Map<Text, Name> = Map(), rows: Map<Text, Listed> = Map() }

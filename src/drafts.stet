@@ -4,9 +4,9 @@ part filling
 
 import error
 import json { Json }
-import unicode
 import ./companies { Name }
 import ./descriptions { Description, size_phrase }
+import ./names { has_name }
 import ./rounding { Figure, Rounded }
 import ./search { Wanted }
 
@@ -150,16 +150,3 @@ pub fn Template.mentions(self, names: [Name]) -> Bool {
 // Whether a reader would find one of `names`. A slot can supply part of one, as in
 // "Fjord {industry}".
 pub fn Wording.mentions(self, names: [Name]) -> Bool { has_name("{@title} {@body}", names) }
-
-// Whether `text` has one of `names` as whole words, whatever their case and punctuation.
-fn has_name(text: Str, names: [Name]) -> Bool {
-  searched = spaced_words(text)
-  names.map(name => spaced_words(name)).any(name => not name.is_blank() and searched.contains(name))
-}
-
-// The words of `text` in lower case, with one space around each.
-fn spaced_words(text: Str) -> Text {
-  key = unicode.name_key(unicode.nfkc(text))
-  words = unicode.split_where(key, c => not unicode.is_letter(c) and not unicode.is_digit(c))
-  " {words.filter(word => not word.is_empty()).join(" ")} "
-}
