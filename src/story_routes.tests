@@ -93,3 +93,23 @@ test "there's no preview in which a slot's words complete the customer's name" {
     expect office.marketer.get(story).text_at("status") == "draft"
   })
 }
+
+test "there's no preview in which a reader can see the customer's name, however it's typeset" {
+  (name, body) = each(
+    ("Fjord Mutual", "Fjord Mutual™ saved money"),
+    ("Fjord Mutual", "Fjord Mutual¹ saved money"),
+    ("Fjord Mutual", "Fjord Mu\u{ad}tual saved money"),  // A soft hyphen isn't seen.
+    ("Fjord Mutual", "Fjord Mutualは費用を削減した"),
+    ("山川保険", "山川保険は費用を削減した"),
+    ("Işık Sigorta", "IŞIK SİGORTA"),
+  )
+
+  with_server(() => {
+    office = open_office()
+    table = table_json(market()).replace("fjord Group", name)
+    expect office.marketer.put("/companies", table).status() == 200
+    _ = office.add_customer("fjord", 2)
+    story = office.draft("fjord", body)
+    expect office.marketer.post("{story}/preview", "").text_at("error") == "names_customer"
+  })
+}
