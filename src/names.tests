@@ -1,0 +1,83 @@
+import sim
+
+fn chars_where(is_wanted: fn(Char) -> Bool) -> List<Char> {
+  var found = List<Char>()
+  for code in 0..=0x10ffff {
+    if Char.of(u32(code)) is some(c) and is_wanted(c) { found.push(c) }
+  }
+
+  found
+}
+
+// Punctuation, symbols, spaces, and raised or otherwise special letters and numbers.
+fn is_sign(c: Char) -> Bool {
+  category = unicode.category(c).label
+  category is "Lm" | "Nl" | "No" or category[..1] is "P" | "S" | "Z"
+}
+
+test "no sign beside a name hides it" {
+  for sign in chars_where(is_sign) {
+    expect has_name("{sign}Fjord Mutual{sign}", ["Fjord Mutual"])
+  }
+}
+
+test "no invisible character hides a name, whether it's inside a word or in place of a space" {
+  for c in chars_where(unicode.is_default_ignorable) {
+    expect has_name("Fj{c}ord Mutual", ["Fjord Mutual"])
+    expect has_name("Fjord Mutual", ["Fj{c}ord Mutual"])
+  }
+
+  expect has_name("the\u{200b}Fjord\u{200b}Mutual", ["Fjord Mutual"])
+}
+
+// Each row has the ways to write one word.
+const spellings: List<List<Text>> = [
+  ["Fjord", "FJORD", "Ｆｊｏｒｄ"],
+  ["Ås", "a\u{30a}s"],
+  ["Oﬃce", "office"],
+  ["Straße", "STRASSE"],
+  ["Işık", "IŞIK"],
+  ["iş", "İŞ"],
+  ["Волга", "ВОЛГА"],
+  ["टाटा"],
+  ["山川保険"],
+  ["ヤマカワ", "ﾔﾏｶﾜ"],
+  ["산천"],
+  ["ประกัน"],
+]
+
+const hidden = ["", "\u{ad}", "\u{200b}", "\u{200d}", "\u{2060}", "\u{fe0f}", "\u{feff}"]
+const gaps = [" ", "  ", "\n", "\u{a0}", "-", " & ", "® ", "™ "]
+
+// What may come right before and after a name. The last few languages put no space there.
+const settings = [
+  ("", ""),
+  ("At ", "'s office"),
+  ("´", "´"),
+  ("“", "™”"),
+  ("", "² saved"),
+  ("当社と", "は費用を削減した"),
+  ("客户", "节省了成本"),
+  ("", "은 비용을 줄였다"),
+  ("บริษัท", "ลดต้นทุน"),
+  ("ບໍລິສັດ", "ຫຼຸດ"),
+  ("ក្រុមហ៊ុន", "បាន"),
+  ("", "သည်"),
+]
+
+// One of a word's spellings, perhaps with something invisible in it.
+fn respelled(ways: [Text]) -> Text {
+  var graphemes = unicode.graphemes(sim.one_of(ways)).map(grapheme => Text(grapheme))
+  graphemes.insert(Sim.below(graphemes.size + 1), sim.one_of(hidden))
+  graphemes.join("")
+}
+
+type WordCount = Int where 1 <= it <= 3
+
+test "a name is found however its words are written, and whatever is around it" (count: WordCount) {
+  words = List.filled_by(count, _ => sim.one_of(spellings))
+  name = Name(words.map(ways => respelled(ways)).join(" "))
+  (before, after) = sim.one_of(settings)
+  written = words.map(ways => respelled(ways)).join(sim.one_of(gaps))
+  expect has_name(before + written + after, [name])
+}
