@@ -27,7 +27,8 @@
 - The most informative description is the one that fills the most slots, and then fits the fewest companies when read alone. A tie goes to the narrowest industry, then region, then band.
 - A slot that can't be filled safely reads "an undisclosed industry", "an undisclosed region" or "an undisclosed number of staff".
 - A result has up to four decimal places, and is at most a trillion either side of 0. Results' names, and results that have no slot, aren't published.
-- A story is neither previewed nor published if it has the customer's whole name, present or former, as separate words. That includes words that come from a slot. A short form of the name isn't noticed, and a piece stays up if the customer later takes a name that's in it.
+- A story is neither previewed nor published if it has the customer's whole name, present or former, as separate words. That includes words that come from a slot. Case, punctuation, invisible characters and signs such as ™ make no difference. In Chinese, Japanese, Korean, Thai, Lao, Khmer and Burmese, the name counts wherever it appears, even inside a longer word.
+- A name isn't noticed if it's shortened, inflected, run together or written without its accents, or if it has no letters or digits. A piece stays up if the customer later takes a name that's in it.
 - Revising a draft or making a new preview ends its approval. A representative sees a story, with its draft, only while it has a preview.
 - An approval counts only while its giver represents the customer. The story still shows as approved, but publishing it is refused. Another piece's release doesn't end an approval, though it may leave too few matches.
 - A story's id, which is public once it's published, shows when its draft was first saved.

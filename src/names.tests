@@ -30,6 +30,9 @@ test "no invisible character hides a name, whether it's inside a word or in plac
   expect has_name("the\u{200b}Fjord\u{200b}Mutual", ["Fjord Mutual"])
 }
 
+expect has_name("O2 saved money", ["O₂"]) and has_name("O₂ saved money", ["O2"])
+expect has_name("Polaris saved money", ["Polaris™"])
+
 // Each row has the ways to write one word.
 const spellings: List<List<Text>> = [
   ["Fjord", "FJORD", "Ｆｊｏｒｄ"],
@@ -76,7 +79,7 @@ type WordCount = Int where 1 <= it <= 3
 
 test "a name is found however its words are written, and whatever is around it" (count: WordCount) {
   words = List.filled_by(count, _ => sim.one_of(spellings))
-  name = Name(words.map(ways => respelled(ways)).join(" "))
+  name = words.map(ways => respelled(ways)).join(" ")
   (before, after) = sim.one_of(settings)
   written = words.map(ways => respelled(ways)).join(sim.one_of(gaps))
   expect has_name(before + written + after, [name])
