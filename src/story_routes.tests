@@ -113,3 +113,14 @@ test "there's no preview in which a reader can see the customer's name, however 
     expect office.marketer.post("{story}/preview", "").text_at("error") == "names_customer"
   })
 }
+
+test "a word that only shares its consonants with the customer's name doesn't stop a preview" {
+  with_server(() => {
+    office = open_office()
+    table = table_json(market()).replace("fjord Group", "टाटा")
+    expect office.marketer.put("/companies", table).status() == 200
+    _ = office.add_customer("fjord", 2)
+    story = office.draft("fjord", "रिकॉर्ड टूट गया")  // "The record was broken"
+    expect office.marketer.post("{story}/preview", "").status() == 200
+  })
+}
