@@ -84,3 +84,17 @@ test "a name is found however its words are written, and whatever is around it" 
   written = words.map(ways => respelled(ways)).join(sim.one_of(gaps))
   expect has_name(before + written + after, [name])
 }
+
+// Marks that all scripts share are left out. Those are accents, and one may stand for a quote.
+fn is_vowel_sign(c: Char) -> Bool {
+  unicode.category(c).label is "Mn" | "Mc"
+    and unicode.script(c) is not :inherited | :common
+    and not unicode.is_default_ignorable(c)
+}
+
+test "a word with one more letter, digit or vowel sign inside it isn't the name" {
+  inserted = chars_where(c => unicode.is_letter(c) or unicode.is_digit(c) or is_vowel_sign(c))
+  for c in inserted.filter(c => not is_sign(c) and not unicode.is_default_ignorable(c)) {
+    expect not has_name("ट{c}ट", ["टट", "ट ट"])
+  }
+}
