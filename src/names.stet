@@ -42,7 +42,7 @@ fn with_signs_apart(text: Str) -> Text {
 fn spaced_words(text: Str) -> Text {
   var words = " "
   for c in folded(text).chars {
-    if not unicode.is_letter(c) and not unicode.is_digit(c) {
+    if not is_part_of_word(c) {
       end_word(edit words)
     } else if needs_no_space(c) {
       end_word(edit words)
@@ -59,6 +59,15 @@ fn spaced_words(text: Str) -> Text {
 
 fn end_word(edit words: Text) {
   if not words.ends_with(" ") { words.push(' ') }
+}
+
+// Many scripts write vowels as marks. A mark that belongs to no script doesn't count, since "´" is
+// folded to one, and is often typed for a quote.
+fn is_part_of_word(c: Char) -> Bool {
+  unicode.is_letter(c)
+    or unicode.is_digit(c)
+    or (unicode.category(c) is :nonspacing_mark | :spacing_mark
+      and unicode.script(c) is not :inherited | :common)
 }
 
 // In these scripts a name runs straight into the words around it, so each letter counts as a word.

@@ -95,6 +95,8 @@ fn is_vowel_sign(c: Char) -> Bool {
 test "a word with one more letter, digit or vowel sign inside it isn't the name" {
   inserted = chars_where(c => unicode.is_letter(c) or unicode.is_digit(c) or is_vowel_sign(c))
   for c in inserted.filter(c => not is_sign(c) and not unicode.is_default_ignorable(c)) {
+    // Unicode defines a few isolated Arabic forms as a space with a mark on it.
+    if unicode.nfkc("{c}").starts_with(" ") { continue }
     expect not has_name("ट{c}ट", ["टट", "ट ट"])
   }
 }
