@@ -52,3 +52,15 @@ test "a customer follows a change of name, and can't start afresh under another 
     }
   })
 }
+
+test "an invisible character doesn't let a company be listed twice, or a customer start afresh" {
+  with_server(() => {
+    office = open_office()
+    _ = office.add_customer("fjord", 2)
+    twin = Company { ..market()[0], id: "twin", name: "\u{feff}fjord Group" }
+    expect office.marketer.put("/companies", table_json(market() + [twin])).text_at("error")
+      == "listed_twice"
+    expect office.marketer.put("/companies", table_json([twin] + market()[1..])).text_at("error")
+      == "customer_moved"
+  })
+}
