@@ -85,6 +85,20 @@ test "a name is found however its words are written, and whatever is around it" 
   expect has_name(before + written + after, [name])
 }
 
+test "two names are the same just when they have the same words" (count: WordCount) {
+  words = List.filled_by(count, _ => sim.one_of(spellings))
+  others = words.map(ways => if Sim.below(4) == 0 { sim.one_of(spellings) } else { ways })
+  name = words.map(ways => respelled(ways)).join(" ")
+  other = others.map(ways => respelled(ways)).join(sim.one_of([" ", "  ", "\u{a0}", "\u{3000}"]))
+  expect (name_key(name) == name_key(other)) == (words == others)
+}
+
+test "no invisible character makes a name another one" {
+  for c in chars_where(unicode.is_default_ignorable) {
+    expect name_key("{c}Fj{c}ord {c} Mutual{c}") == name_key("Fjord Mutual")
+  }
+}
+
 // Marks that all scripts share are left out. Those are accents, and one may stand for a quote.
 fn is_vowel_sign(c: Char) -> Bool {
   unicode.category(c).label is "Mn" | "Mc"
