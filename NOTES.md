@@ -33,6 +33,6 @@
 - An approval counts only while its giver represents the customer. The story still shows as approved, but publishing it is refused. Another piece's release doesn't end an approval, though it may leave too few matches.
 - A story's id, which is public once it's published, shows when its draft was first saved.
 - A withdrawn story can't be published again or deleted, and a customer can't be deleted.
-- A table is refused if two rows share an id or a name, ignoring case and spacing, or if a customer's present or former name is under another id. A new name under a customer's id renames it. A company whose id and name both change can't be recognized, and would start with nothing known.
+- A table is refused if two rows share an id or a name, or if a customer's present or former name is under another id. Ids are compared exactly. Names are compared ignoring case, Unicode form, invisible characters and the amount of space between words, but not punctuation. A new name under a customer's id renames it. A company whose id and name both change can't be recognized, and would start with nothing known.
 - While a customer is missing from the table, nothing about it is previewed or published.
 - If a customer has outgrown what an earlier piece said, that still counts as known, and later pieces have to be true of the customer as it is now.

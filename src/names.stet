@@ -1,8 +1,9 @@
 // How companies' names are compared with each other, and looked for in a story.
 import unicode
 
-// Two names are the same if they differ only in case, spacing or Unicode form.
-pub fn name_key(name: Str) -> Text { unicode.words(unicode.name_key(name)).join(" ") }
+// Two names are the same if they differ only in case, Unicode form, invisible characters or the
+// amount of space between their words.
+pub fn name_key(name: Str) -> Text { unicode.words(folded(visible(name))).join(" ") }
 
 // Whether `text` has one of `names` as whole words, whatever their case and punctuation.
 //
@@ -24,8 +25,7 @@ fn has_words(text: Str, phrases: [Text]) -> Bool {
 // would once it's folded to "tm".
 fn with_signs_apart(text: Str) -> Text {
   var seen = ""
-  for c in text.chars {
-    if unicode.is_default_ignorable(c) { continue }
+  for c in visible(text).chars {
     if unicode.is_punctuation_or_symbol(c) {
       seen.push(' ')
     } else if unicode.category(c) is :modifier_letter | :letter_number | :other_number {
@@ -73,6 +73,10 @@ fn is_part_of_word(c: Char) -> Bool {
 // In these scripts a name runs straight into the words around it, so each letter counts as a word.
 fn needs_no_space(c: Char) -> Bool {
   unicode.script(c) is :han | :hiragana | :katakana | :hangul | :thai | :lao | :khmer | :myanmar
+}
+
+fn visible(text: Str) -> Text {
+  unicode.split_where(text, unicode.is_default_ignorable).join("")
 }
 
 // Drops differences of case and Unicode form. Turkish pairs I with ı and İ with i, so all four are
