@@ -1,20 +1,24 @@
 # Notes
 
 ## Open questions
+- **Should the public links be complete?** A story links to every other one about its customer, so a reader also learns that unlinked stories are about different customers. Take two Norwegian companies and a Swedish one, each with an agreed number of 2. Unlinked stories that say "Norway", "Norway" and "the Nordics" each fit enough companies, but the third can only be the Swede's. The spec counts one customer at a time, so this isn't defended against. Links that an editor chooses, or none, would weaken it.
 - **Which pieces are linked?** The spec doesn't say. Every piece about one customer counts as linked to every other, since a reader may connect them whether or not we do.
 - **Are results among the details that have to match enough companies?** The table has no results to compare them with, so they're rounded but not counted. Only industry, region and size are.
 - **What about the words around the slots?** The spec's promise is about structured details. Prose can still give a customer away, and judging that is left to its representative and the editor.
 - **Who agrees the number?** A marketer enters it along with the customer. From then on only that customer's representatives can change it, and they see it beside each preview.
 - **What if a new table leaves published details matching too few companies?** The promise is made "at release", so those pieces stay up. Nothing more about that customer is released while it lasts.
-- **Should the choice of description itself be hidden?** Someone who has the table and knows that the service picks the narrowest safe description may rule out companies that would have been described differently. The spec only asks that enough companies match, so this isn't defended against.
+- **Should the choice of description itself be hidden?** Someone who has the table and knows that the service picks the narrowest safe description may rule out companies that would have been described differently. That can leave just one: with the three companies above, only the Swedish one is ever described as "the Nordics". The spec only asks that enough companies match, so this isn't defended against. The alternative is to divide the table into fixed groups whose members all get the same, broader description.
 - **Is a customer's row secret from the counts?** Another customer's descriptions, and the numbers of matches that its representative sees, come from the whole table, which includes our row. They don't say which rows were counted, or which are customers, so this is allowed under rule 5.
+- **May a story name a company that it isn't about?** Only its own customer's name is searched for. A story about one customer can name another, whose representative isn't asked, or rule out a company that was counted as a match. Searching for every name in the table would stop that, and would also refuse ordinary words that are some company's name.
+- **May a story's id show when its draft was first saved?** It does, and it's public once the story is published. Someone who knows when a company was interviewed could use that. Random ids would hide it, and a customer's stories would no longer be listed in the order that they were written.
+- **Should a former name stay reserved for good?** If another company takes a name that a customer once had, even by a typing error, every table that lists it under that name is refused. The alternative is to let the customer's representative give the name up.
 
 ## Rules that must always hold
 1. When a piece about us is released, everything released about us, read together, fits at least the agreed number of companies in the table.
 2. Withdrawing a piece never makes the service forget what it said.
 3. Every description and every rounded result in a piece is true of the original.
 4. Nothing is published about us unless our own representative approved those very words, and only an editor publishes them.
-5. Readers see only published pieces, and never our name, a draft, or more of a result than rule 7 allows. Another customer's representative sees no more of us than they do.
+5. Readers see only published pieces, and never a draft, our name in a piece about us, or more of a result than rule 7 allows. Another customer's representative sees no more of us than they do.
 6. Nobody but our own representative changes the number that we agreed.
 7. A result's slot shows no more significant digits than the draft allows, which is at most three. A result that has no more than that is shown exactly, as 7 is, or 437 with three digits. Any other becomes the range between the nearest two numbers that do, and readers can't tell where in that range it is.
 8. Only an editor or our own representative withdraws a piece about us. Only a marketer adds or renames a customer, or writes, revises, previews or deletes a draft. An approval is ended only by a marketer or our own representative, and a story never passes to another customer.
@@ -31,7 +35,6 @@
 - A name isn't noticed if it's shortened, inflected, run together or written without its accents, or if it has no letters or digits. A piece stays up if the customer later takes a name that's in it.
 - Revising a draft or making a new preview ends its approval. A representative sees a story, with its draft, only while it has a preview.
 - An approval counts only while its giver represents the customer. The story still shows as approved, but publishing it is refused. Another piece's release doesn't end an approval, though it may leave too few matches.
-- A story's id, which is public once it's published, shows when its draft was first saved.
 - A withdrawn story can't be published again or deleted, and a customer can't be deleted.
 - A table is refused if two rows share an id or a name, or if a customer's present or former name is under another id. Ids are compared exactly. Names are compared ignoring case, Unicode form, invisible characters and the amount of space between words, but not punctuation. A new name under a customer's id renames it. A company whose id and name both change can't be recognized, and would start with nothing known.
 - While a customer is missing from the table, nothing about it is previewed or published.

@@ -63,7 +63,7 @@ A representative reaches only their own customer. Lists take `limit`, and `from`
 - **A company** has an `id` that stays the same from one table to the next, such as its registration number. Its `industry` and `region` each list 1 to 6 true labels, narrowest first, worded as they should be printed.
 - **A draft's slots** are `{industry}`, `{region}`, `{size}` and `{result:NAME}`. Write `{{` or `}}` for a brace.
 - **A result** has a `value`, and becomes a range with one significant digit, or with `digits` of them, up to 3. One that has no more digits than that is printed as it is.
-- **The limits** are 20,000 companies, 10,000 customers, 500 stories for each, and 50,000 bytes and 100 results in a draft.
+- **The limits** are 20,000 companies in 32 MiB of JSON, 10,000 customers, 500 stories for each, and 50,000 bytes and 100 results in a draft.
 
 ## What's proved, and what isn't
 
@@ -79,7 +79,7 @@ These are proved for every route and every input, trusting the libraries for sto
 Those are about each change as it's made, so they say nothing of a story that an earlier version released.
 
 These are proved of the functions that do the work:
-- The search finds a description unless what's already known fits too few companies. No other that's true and safe, and uses the draft's slots and the fixed size bands, fills more slots, or fills as many and fits fewer companies.
+- The search finds a description unless what's already known fits too few companies. No other that's true and safe, and uses the draft's slots and the fixed size bands, fills more slots, or fills as many and fits fewer companies. Telling which slots a draft has, and listing the bands, are only tested.
 - A label is printed as it stands, and the words for a size are true of just the companies in its band. A draft can be filled unless it has a stray brace, an unknown slot or a slot for a missing result.
 - A result's range runs between the nearest numbers, below and above it, that have no more than the allowed digits. So it holds the value, gives it exactly only if it has no more digits than that, and is the same for every value strictly inside it. It has the value's sign, and one end is no more than twice the other. Printing the two ends is only tested, though for every range that there can be.
 - The check on a table refuses it just when two rows have the same id or the same name. Which spellings count as the same name is only tested.
@@ -93,6 +93,7 @@ It's checked on every change that the table has each id once, and that the limit
 The rest is only tested. That includes:
 - That no reply to a reader, or to another customer's representative, gives away a result's later digits, the customer's name, more of its row than was published, which company a story is about, that a company is a customer, or a story that's waiting or withdrawn. Each is tried on one or two examples, and timing isn't compared.
 - That the public list is complete and in order, and who may read the table.
+- That an approval lapses as soon as its giver deletes their account, and that the numbers shown beside a preview are the right ones.
 - That a valid request is accepted, that a customer follows its name in the table, and surviving crashes.
 
 Nothing checks that the table is honest, or what the prose gives away, such as an exact figure that's typed into it. NOTES.md has the open questions.

@@ -22,7 +22,7 @@ fn show(caller: SignedIn<Text>, request: Request) -> Table {
   })
 }
 
-// The body is read after the caller's role is checked, since it can be large.
+// The body is parsed after the caller's role is checked, since it can be large.
 // allow(mass-assignment): a marketer supplies every field of a company.
 fn replace_all(caller: SignedIn<Text>, request: Request, body: http.Later<Table>) -> Response {
   _ = database.state().viewer(caller, :supply_table)
