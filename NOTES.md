@@ -7,7 +7,7 @@
 - **What about the words around the slots?** The spec's promise is about structured details. Prose can still give a customer away, and judging that is left to its representative and the editor.
 - **Who agrees the number?** A marketer enters it along with the customer. From then on only that customer's representatives can change it, and they see it beside each preview.
 - **What if a new table leaves published details matching too few companies?** The promise is made "at release", so those pieces stay up. Nothing more about that customer is released while it lasts.
-- **Should the choice of description itself be hidden?** Someone who has the table and knows that the service picks the narrowest safe description may rule out companies that would have been described differently. That can leave just one: with the three companies above, only the Swedish one is ever described as "the Nordics". The spec only asks that enough companies match, so this isn't defended against. The alternative is to divide the table into fixed groups whose members all get the same, broader description.
+- **Should the choice of description itself be hidden?** Someone who has the table and knows that the service picks the narrowest safe description may rule out companies that would have been described differently. That can leave just one: with the three companies above and a draft with just a region, only the Swedish one gets "the Nordics". The spec only asks that enough companies match, so this isn't defended against. The alternative is to divide the table into fixed groups whose members all get the same, broader description.
 - **Is a customer's row secret from the counts?** Another customer's descriptions, and the numbers of matches that its representative sees, come from the whole table, which includes our row. They don't say which rows were counted, or which are customers, so this is allowed under rule 5.
 - **May a story name a company that it isn't about?** Only its own customer's name is searched for. A story about one customer can name another, whose representative isn't asked, or rule out a company that was counted as a match. Searching for every name in the table would stop that, and would also refuse ordinary words that are some company's name.
 - **May a story's id show when its draft was first saved?** It does, and it's public once the story is published. Someone who knows when a company was interviewed could use that. Random ids would hide it, and a customer's stories would no longer be listed in the order that they were written.
