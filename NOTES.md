@@ -1,17 +1,7 @@
 # Notes
 
 ## Open questions
-- **Should the public links be complete?** A story links to every other one about its customer, so a reader also learns that unlinked stories are about different customers. Take two Norwegian companies and a Swedish one, each with an agreed number of 2. Unlinked stories that say "Norway", "Norway" and "the Nordics" each fit enough companies, but the third can only be the Swede's. The spec counts one customer at a time, so this isn't defended against. Links that an editor chooses, or none, would weaken it.
-- **Which pieces are linked?** The spec doesn't say. Every piece about one customer counts as linked to every other, since a reader may connect them whether or not we do.
-- **Are results among the details that have to match enough companies?** The table has no results to compare them with, so they're rounded but not counted. Only industry, region and size are.
-- **What about the words around the slots?** The spec's promise is about structured details. Prose can still give a customer away, and judging that is left to its representative and the editor.
-- **Who agrees the number?** A marketer enters it along with the customer. From then on only that customer's representatives can change it, and they see it beside each preview.
-- **What if a new table leaves published details matching too few companies?** The promise is made "at release", so those pieces stay up. Nothing more about that customer is released while it lasts.
-- **Should the choice of description itself be hidden?** Someone who has the table and knows that the service picks the narrowest safe description may rule out companies that would have been described differently. That can leave just one: with the three companies above and a draft with just a region, only the Swedish one gets "the Nordics". The spec only asks that enough companies match, so this isn't defended against. The alternative is to divide the table into fixed groups whose members all get the same, broader description.
-- **Is a customer's row secret from the counts?** Another customer's descriptions, and the numbers of matches that its representative sees, come from the whole table, which includes our row. They don't say which rows were counted, or which are customers, so this is allowed under rule 5.
-- **May a story name a company that it isn't about?** Only its own customer's name is searched for. A story about one customer can name another, whose representative isn't asked, or rule out a company that was counted as a match. Searching for every name in the table would stop that, and would also refuse ordinary words that are some company's name.
-- **May a story's id show when its draft was first saved?** It does, and it's public once the story is published. Someone who knows when a company was interviewed could use that. Random ids would hide it, and a customer's stories would no longer be listed in the order that they were written.
-- **Should a former name stay reserved for good?** If another company takes a name that a customer once had, even by a typing error, every table that lists it under that name is refused. The alternative is to let the customer's representative give the name up.
+None. The owner has settled the earlier ones, which are under "Decided" below.
 
 ## Rules that must always hold
 1. When a piece about us is released, everything released about us, read together, fits at least the agreed number of companies in the table.
@@ -22,14 +12,21 @@
 6. Nobody but our own representative changes the number that we agreed.
 7. A result's slot shows no more significant digits than the draft allows, which is at most three. A result that has no more than that is shown exactly, as 7 is, or 437 with three digits. Any other becomes the range between the nearest two numbers that do, and readers can't tell where in that range it is.
 8. Only an editor or our own representative withdraws a piece about us. Only a marketer adds or renames a customer, or writes, revises, previews or deletes a draft. An approval is ended only by a marketer or our own representative, and a story never passes to another customer.
+9. No release takes our matches below the agreed number plus our spare. If they're below that already, no release lowers them further. Only a marketer sets the spare.
+10. A preview has exactly the description that the marketer chose, or is refused.
+11. Every option is true and safe, and for every description that could be chosen, some option is at least as narrow in all three details.
 
 ## Other rules
 - One server is one publisher. The admin is trusted: they can give any account any role, including their own. An account has one role at a time, and a customer may have several representatives, any of whom can approve.
 - The agreed number is at least 2, and the customer counts as one of the companies that match.
 - A label fits every company that lists exactly that text under the same heading, at any level. So one that's spelled two ways is counted as two smaller groups.
 - Size bands begin only at 1, 10, 50, 100, 250, 500, 1,000, 2,500, 5,000, 10,000, 25,000, 50,000 or 100,000 staff, and end just below one of those or not at all.
-- The most informative description is the one that fills the most slots, and then fits the fewest companies when read alone. A tie goes to the narrowest industry, then region, then band.
-- A slot that can't be filled safely reads "an undisclosed industry", "an undisclosed region" or "an undisclosed number of staff".
+- The most informative description is the one that fills the most slots, and then fits the fewest companies when read alone. A tie goes to the narrowest industry, then region, then band. Between bands, that's the one made of the fewest of those steps, and then the lower.
+- A label that a customer's row lists twice is as narrow as its first place.
+- The spare is shown beside a preview's agreed number too. For a released story it's as it stood at the release, and 0 if that was before there were spares.
+- A choice is judged once the story is found to be unreleased and its customer to be in the table, and before the search for the customer's name.
+- A `description` of null leaves the pick to the service, and `{}` chooses to disclose nothing. A body that's malformed gets an ordinary 400, without the code `bad_description`. That covers an unknown field, a band with no `min`, and a label that no table could hold.
+- A slot that can't be filled safely, or that the marketer's choice leaves out, reads "an undisclosed industry", "an undisclosed region" or "an undisclosed number of staff".
 - A result has up to four decimal places, and is at most a trillion either side of 0. Results' names, and results that have no slot, aren't published.
 - A story is neither previewed nor published if it has the customer's whole name, present or former, as separate words. That includes words that come from a slot. Case, punctuation, invisible characters and signs such as ™ make no difference. In Chinese, Japanese, Korean, Thai, Lao, Khmer and Burmese, the name counts wherever it appears, even inside a longer word.
 - A name isn't noticed if it's shortened, inflected, run together or written without its accents, or if it has no letters or digits. A piece stays up if the customer later takes a name that's in it.
@@ -39,3 +36,17 @@
 - A table is refused if two rows share an id or a name, or if a customer's present or former name is under another id. Ids are compared exactly. Names are compared ignoring case, Unicode form, invisible characters and the amount of space between words, but not punctuation. A new name under a customer's id renames it. A company whose id and name both change can't be recognized, and would start with nothing known.
 - While a customer is missing from the table, nothing about it is previewed or published.
 - If a customer has outgrown what an earlier piece said, that still counts as known, and later pieces have to be true of the customer as it is now.
+
+### Decided
+The owner has accepted each of these, with the limit that it describes.
+- **The public links are complete.** A story links to every other one about its customer, so a reader also learns that unlinked stories are about different customers. Take two Norwegian companies and a Swedish one, each with an agreed number of 2. Unlinked stories that say "Norway", "Norway" and "the Nordics" each fit enough companies, but the third can only be the Swede's. Customers are counted one at a time, so this isn't defended against.
+- **Every piece about one customer counts as linked to every other,** since a reader may connect them whether or not we do.
+- **Results are rounded, but not counted.** The table has no results to compare them with. Only industry, region and size have to match enough companies.
+- **The words around the slots are left to the representative and the editor.** The promise is about structured details, and prose can still give a customer away.
+- **A marketer enters the agreed number along with the customer.** From then on only that customer's representatives can change it, and they see it beside each preview.
+- **Published pieces stay up if a new table leaves them matching fewer than the agreed number.** The promise is made "at release". Nothing more about that customer is released while it lasts.
+- **The choice of description isn't hidden.** Someone who has the table and knows how the service picks, or which options it lists, may rule out companies that would have been described differently. That can leave just one: with the three companies above and a draft with just a region, the service picks "the Nordics" only for the Swedish one. This isn't defended against.
+- **A customer's row isn't secret from the counts.** Another customer's descriptions, and the numbers of matches that its representative sees, come from the whole table, which includes our row. They don't say which rows were counted, or which are customers, so this is allowed under rule 5.
+- **A story may name a company that it isn't about.** Only its own customer's name is searched for. A story about one customer can name another, whose representative isn't asked, or rule out a company that was counted as a match.
+- **A story's id shows when its draft was first saved,** and it's public once the story is published. Someone who knows when a company was interviewed could use that.
+- **A former name stays reserved for good.** If another company takes a name that a customer once had, even by a typing error, every table that lists it under that name is refused.
