@@ -1,10 +1,10 @@
-// The routes for customers, and the number that each has agreed.
+// The routes for customers, the number that each has agreed, and its spare.
 import error
 import json { Json }
 import server/http { Created, Reply, Request, Response, SignedIn }
 import server/verbs { Verbs }
 import ./companies { CompanyId }
-import ./customers { Customer, Minimum, company_in }
+import ./customers { Customer, Minimum, Spare, company_in }
 import ./descriptions { Description }
 import ./paging { Paging }
 import ./state { database, State, Viewer }
@@ -14,6 +14,7 @@ pub fn add_routes(edit router: http.Router<Text>) {
   router.write("POST /customers", create)
   router.read("GET /customers/:company", show)
   router.write("PUT /customers/:company/minimum", set_minimum)
+  router.write("PUT /customers/:company/spare", set_spare)
 }
 
 // `matches` is how many companies in today's table fit all that's `known`.
@@ -21,6 +22,7 @@ data CustomerView {
   id: Text,
   name: Text,
   minimum_matches: Int,
+  spare: Int,
   known: List<Description>,
   matches: Int,
 }
@@ -28,8 +30,9 @@ data CustomerView {
 CustomerView is Json
 
 fn view(state: State, viewer: Viewer, id: Str) -> CustomerView {
-  Customer { name, minimum, known, .. } = state.customer(viewer, id)
-  CustomerView { id, name, minimum_matches: minimum, matches: state.matches(viewer, known), known }
+  Customer { name, minimum, spare, known, .. } = state.customer(viewer, id)
+  matches = state.matches(viewer, known)
+  CustomerView { id, name, minimum_matches: minimum, spare, known, matches }
 }
 
 data Summary is Json { id: Text, name: Text }
@@ -75,6 +78,18 @@ fn set_minimum(
     viewer = state.writer(tx, :set_minimum)
     var customer = state.customer(viewer, company)
     customer.minimum = new.minimum_matches
+    state.put_customer(company, customer)
+    http.json_of(200, view(state, viewer, company))
+  })
+}
+
+data NewSpare is Json { spare: Spare }
+
+fn set_spare(caller: SignedIn<Text>, request: Request, company: Str, new: NewSpare) -> Response {
+  database.write(request, caller, (state, tx) => {
+    viewer = state.writer(tx, :set_spare)
+    var customer = state.customer(viewer, company)
+    customer.spare = new.spare
     state.put_customer(company, customer)
     http.json_of(200, view(state, viewer, company))
   })

@@ -1,4 +1,4 @@
-import server/scenarios
+import server/scenarios { kill, start }
 import ./scenes { open_office, role_path, with_server }
 
 with scenarios
@@ -55,5 +55,37 @@ test "only a marketer adds a customer" {
     for other in [office.add_customer("fjord", 3), office.editor, office.admin] {
       expect other.post("/customers", `{"id":"birch","minimum_matches":3}`).status() == 403
     }
+  })
+}
+
+test "only a marketer sets the spare, which is saved and leaves the agreed number alone" {
+  with_server(() => {
+    office = open_office()
+    rita = office.add_customer("fjord", 3)
+    for other in [rita, office.editor, office.admin] {
+      expect other.put("/customers/fjord/spare", `{"spare":2}`).status() == 403
+    }
+
+    expect office.marketer.put("/customers/birch/spare", `{"spare":2}`).status() == 404
+    expect rita.get("/customers/fjord").int_at("spare") == 0
+    office.set_spare(2)
+    kill()
+    start([])
+    saved = rita.get("/customers/fjord")
+    expect saved.int_at("spare") == 2 and saved.int_at("minimum_matches") == 3
+    expect rita.put("/customers/fjord/minimum", `{"minimum_matches":5}`).int_at("spare") == 2
+  })
+}
+
+test "the spare is a whole number from 0 to 20,000" {
+  with_server(() => {
+    office = open_office()
+    _ = office.add_customer("fjord", 20_000)
+    for body in [`{"spare":-1}`, `{"spare":20001}`, `{"spare":1.5}`, `{"spare":null}`, `{}`] {
+      expect office.marketer.put("/customers/fjord/spare", body).status() == 400
+    }
+
+    office.set_spare(20_000)
+    office.set_spare(0)
   })
 }

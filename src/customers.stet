@@ -6,12 +6,15 @@ import ./descriptions { Description, count_matches, crowd }
 // A crowd of one would be the customer alone.
 pub type Minimum = Int where 2 <= it <= max_companies
 
+pub type Spare = Int where 0 <= it <= max_companies
+
 // A customer is stored under its company's id, so that no company can have two records.
 pub data Customer {
   name: Name,
   former_names: List<Name> = [],
   minimum: Minimum,               // the agreed number of companies that its details have to match
   known: List<Description> = [],  // what every piece that was ever released has said, once each
+  spare: Spare = 0,               // how many companies beyond `minimum` a release has to leave
 }
 
 pub fn Customer.names(self) -> List<Name> {

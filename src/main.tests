@@ -124,6 +124,7 @@ fn set_up_customer(name: Str) -> Customer {
       "/people/*",
       "/companies",
       "POST /customers",
+      "PUT /customers/:company/spare",
       "POST /customers/:company/stories",
       "PUT DELETE /stories/:id",
       "POST /stories/:id/preview",

@@ -51,6 +51,12 @@ pub fn Office.add_customer(self, id: Str, minimum: Int) -> TestClient {
   appoint(@admin, "{id}-rep", representative_role(id))
 }
 
+// Sets Fjord's spare.
+pub fn Office.set_spare(self, spare: Int) {
+  body = json.object().put("spare", spare).finish()
+  expect @marketer.put("/customers/fjord/spare", body).int_at("spare") == spare
+}
+
 // A draft with one result, which is called `saved`.
 pub fn draft_json(body: Str) -> Text {
   results = json.object().object("saved", json.object().put("value", 43.7))

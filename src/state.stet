@@ -88,6 +88,13 @@ pub State is saved_state.Stored {
       tx.keeps_rule("only a customer's representative changes its number", number_is_customers)
     proved require kept_number_is_customers
 
+    spare_is_marketers = customers.all_changes(before.customers, (_, was, now) => {
+      author == :marketer or (was?.spare else 0) == (now?.spare else 0)
+    })
+
+    kept_spare_is_marketers = tx.keeps_rule("only a marketer sets the spare", spare_is_marketers)
+    proved require kept_spare_is_marketers
+
     // The rules below judge a preview's description, so this one ties its words to that. The claims
     // on `Draft.wording` say what the words are.
     words_follow_draft = stories.all_changes(before.stories, (_, was, now) => {

@@ -57,6 +57,14 @@ test "only a customer's representative changes its number" {
     == "only a customer's representative changes its number"
 }
 
+fn raise_spare(edit state: State) { state.put_customer("fjord", Customer { ..fjord, spare: 2 }) }
+
+test "only a marketer sets the spare" {
+  expect refusal(staffed(), "mia", raise_spare) is none
+  expect refusal(staffed(), each("rita", "ed", "rolf", "admin", ""), raise_spare)
+    == "only a marketer sets the spare"
+}
+
 fn add_customers(edit state: State, count: Int) {
   for i in 0..count { state.put_customer("{i}", fjord) }
 }
