@@ -56,12 +56,48 @@ pub fn too_few_matches() -> error.Error {
   error.conflict("too few companies in the table would match", code: "too_few_matches")
 }
 
+fn uses_spare() -> error.Error {
+  error.conflict("too few companies would be left to spare", code: "uses_spare")
+}
+
 pub fn names_customer() -> error.Error {
   error.conflict("the story has the customer's name in it", code: "names_customer")
 }
 
+// Along with all that's known, it fits the agreed number plus the spare, or rules out no company
+// that still fits what's known.
+pub spec fn Customer.keeps_spare(self, companies: [Company], description: Description) -> Bool {
+  crowd(companies, @known + [description]) >= @minimum + @spare or every company in companies {
+    if (every piece in @known { piece.fits(company) }) { description.fits(company) }
+  }
+}
+
+pub spec fn Customer.is_safe(self, companies: [Company], description: Description) -> Bool {
+  crowd(companies, @known + [description]) >= @minimum and @keeps_spare(companies, description)
+}
+
+// The fewest companies that a safe description fits, along with all that's known.
+pub fn Customer.safe_minimum(self, companies: [Company]) -> Int {
+  claim every description: Description {
+    @is_safe(companies, description) == (crowd(companies, @known + [description]) >= result)
+  }
+
+  count_matches(companies, @known).clamp(@minimum, @minimum + @spare)
+}
+
+// Fails unless `description` is safe. Returns how many companies fit it and all that's known.
+pub fn Customer.check_safe(self, companies: [Company], description: Description) -> Int {
+  claim succeeds == @is_safe(companies, description)
+  claim if succeeds { result == crowd(companies, @known + [description]) }
+
+  matches = count_matches(companies, @known + [description])
+  if matches < @minimum { fail too_few_matches() }
+  if matches < @safe_minimum(companies) { fail uses_spare() }
+  matches
+}
+
 // Adds `description` to what's known, and returns how many companies all of that then matches. The
-// table, the agreed number and what's known may each have changed since the preview was made.
+// table, the agreed number, the spare and what's known may each have changed since the preview.
 pub fn Customer.disclose(
   edit self,
   companies: [Company],
@@ -73,13 +109,17 @@ pub fn Customer.disclose(
     companies.any(company => company.id == id and description.fits(company))
   }
 
+  claim if succeeds {
+    result >= min(@minimum + @spare, crowd(companies, old @known))
+  }
+
   claim if succeeds { @known.has(description) }
   claim every earlier in old @known { @known.has(earlier) }
 
-  // A piece that's true and leaves enough companies is never refused.
+  // A piece that's true and safe is never refused.
   claim if companies.first_where(company => company.id == id) is some(own)
       and description.fits(own)
-      and crowd(companies, old @known + [description]) >= @minimum {
+      and (old self).is_safe(companies, description) {
     succeeds
   }
 
@@ -87,8 +127,7 @@ pub fn Customer.disclose(
     fail error.conflict("the preview is no longer true of the customer", code: "no_longer_true")
   }
 
-  matches = count_matches(companies, @known + [description])
-  if matches < @minimum { fail too_few_matches() }
+  matches = @check_safe(companies, description)
   @known.push_unique(description)
   matches
 }

@@ -68,6 +68,7 @@ fn publish(caller: SignedIn<Text>, request: Request, id: Str, seen: Seen) -> Res
       at: tx.now,
       matches,
       minimum: customer.minimum,
+      spare: customer.spare,
     })
 
     state.put_customer(story.customer, customer)

@@ -1,7 +1,10 @@
 import tasks
 import server/scenarios { kill, start }
 import ./samples { market }
-import ./scenes { Piece, draft_json, editor_role, open_office, role_path, table_json, with_server }
+import ./scenes {
+  Piece, draft_json, editor_role, open_nordic_office, open_office, role_path, table_json,
+  three_slots, with_server,
+}
 
 with scenarios
 
@@ -171,5 +174,68 @@ test "a story isn't published if the customer has since taken a name that's in i
     expect office.marketer.put("/companies", renamed).status() == 200
     expect named.publish(office.editor).text_at("error") == "names_customer"
     expect other.publish(office.editor).status() == 200
+  })
+}
+
+test "a release goes by the spare as it is then, and the approval outlasts a refusal" {
+  with_server(() => {
+    (office, rita) = open_nordic_office()
+    piece = office.approved(rita, three_slots)
+    office.set_spare(1)
+    expect piece.publish(office.editor).status() == 409
+    expect piece.publish(office.editor).text_at("error") == "uses_spare"
+    expect rita.get("/customers/fjord").int_at("known.size") == 0
+
+    // The spare is checked last.
+    _ = rita.put("/customers/fjord/minimum", `{"minimum_matches":4}`)
+    expect piece.publish(office.editor).text_at("error") == "too_few_matches"
+    _ = rita.put("/customers/fjord/minimum", `{"minimum_matches":3}`)
+
+    office.set_spare(0)
+    expect piece.publish(office.editor).text_at("status") == "published"
+  })
+}
+
+test "a piece that rules nobody out is published whatever the spare, which its release records" {
+  with_server(() => {
+    (office, rita) = open_nordic_office()
+    office.set_spare(100)
+    piece = office.approved(rita, three_slots)
+    expect piece.publish(office.editor).text_at("preview.body")
+      == "finance, the Nordics, 10 to 4,999 staff"
+
+    office.set_spare(1)
+    expect rita.get(piece.path).int_at("preview.spare") == 100
+  })
+}
+
+test "of two pieces that only keep the spare apart, just one is published" {
+  with_server(() => {
+    (office, rita) = open_nordic_office()
+    office.set_spare(2)
+    pieces = [office.approved(rita, `{industry}`), office.approved(rita, `{region}`)]
+    replies = simulate(only: [], () => tasks.map_index(2, i => pieces[i].publish(office.editor)))
+    (won, lost) = if replies[0].status() == 200 { (0, 1) } else { (1, 0) }
+    expect replies[won].status() == 200 and replies[lost].text_at("error") == "uses_spare"
+    expect rita.get("/customers/fjord").int_at("matches") == 5
+  })
+}
+
+test "a spare that's set as a piece is published either stops it, or comes after it" {
+  with_server(() => {
+    (office, rita) = open_nordic_office()
+    piece = office.approved(rita, three_slots)
+    replies = simulate(only: [], () => tasks.map_index(2, i => {
+      if i == 0 { return piece.publish(office.editor) }
+      office.marketer.put("/customers/fjord/spare", `{"spare":1}`)
+    }))
+
+    if replies[0].status() == 200 {
+      expect replies[0].int_at("preview.spare") == 0 and replies[1].int_at("matches") == 3
+    } else {
+      expect replies[0].text_at("error") == "uses_spare" and replies[1].int_at("matches") == 8
+    }
+
+    expect rita.get("/customers/fjord").int_at("spare") == 1
   })
 }

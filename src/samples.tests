@@ -1,4 +1,4 @@
-// The sample table that most tests use.
+// The sample tables. Most tests use `market`.
 import ./companies { Company, Headcount, Labels }
 
 pub const insurance: Labels = ["insurance", "financial services"]
@@ -24,4 +24,22 @@ pub fn market() -> List<Company> {
     company("krona", banking, sweden, 800),
     company("vela", shipping, spain, 12_000),
   ]
+}
+
+// Any two of insurance, Norway and 500 to 999 staff fit three companies, but only Fjord has all.
+pub fn nordic_finance() -> List<Company> {
+  [
+    nordic_firm("fjord", "insurance", "Norway", 900),
+    nordic_firm("a", "insurance", "Norway", 20),
+    nordic_firm("b", "insurance", "Norway", 3_000),
+    nordic_firm("c", "insurance", "Sweden", 700),
+    nordic_firm("d", "insurance", "Sweden", 600),
+    nordic_firm("e", "banking", "Norway", 800),
+    nordic_firm("f", "banking", "Norway", 550),
+    nordic_firm("g", "banking", "Sweden", 950),
+  ]
+}
+
+fn nordic_firm(id: Str, industry: Str, country: Str, staff: Headcount) -> Company {
+  company(id, [industry, "finance"], [country, "the Nordics"], staff)
 }

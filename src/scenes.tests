@@ -3,7 +3,7 @@ import json
 import server/scenarios { Reply, TestClient, anonymous, as_user }
 import ./companies { Company }
 import ./main
-import ./samples { market }
+import ./samples { market, nordic_finance }
 
 pub fn with_server(scene: fn()) {
   scenarios.run(main.main, settings: ["ADMIN_NAME=admin", "ADMIN_PASSWORD=admin password"], scene)
@@ -50,6 +50,17 @@ pub fn Office.add_customer(self, id: Str, minimum: Int) -> TestClient {
   expect @marketer.post("/customers", new).status() == 201
   appoint(@admin, "{id}-rep", representative_role(id))
 }
+
+// An office with the table of Nordic finance, and the representative of Fjord, which has agreed
+// to 3.
+pub fn open_nordic_office() -> (Office, TestClient) {
+  office = open_office()
+  expect office.marketer.put("/companies", table_json(nordic_finance())).status() == 200
+  rita = office.add_customer("fjord", 3)
+  (office, rita)
+}
+
+pub const three_slots = `{industry}, {region}, {size}`
 
 // Sets Fjord's spare.
 pub fn Office.set_spare(self, spare: Int) {

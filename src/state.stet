@@ -143,6 +143,18 @@ pub State is saved_state.Stored {
       tx.keeps_rule("at a release, all that's known fits enough companies", release_is_anonymous)
     proved require kept_release_is_anonymous
 
+    release_keeps_spare = stories.all_changes(before.stories, (_, was, now) => {
+      (id, _) = new_release(was, now) else return true
+      earlier = before.customers.get(id) else return false
+      later = customers.get(id) else return false
+      matches = count_matches(after.companies().value, later.known)
+      matches >= earlier.minimum + earlier.spare
+        or matches >= count_matches(before.companies().value, earlier.known)
+    })
+
+    kept_release_keeps_spare = tx.keeps_rule("no release uses the spare", release_keeps_spare)
+    proved require kept_release_keeps_spare
+
     release_is_true = stories.all_changes(before.stories, (_, was, now) => {
       (id, release) = new_release(was, now) else return true
       description = release.approval.preview.description

@@ -182,6 +182,28 @@ test "a release is true, is recorded as known, and leaves a large enough crowd" 
   ])) == "a released description is true of the customer"
 }
 
+test "no release uses the spare, or lowers matches that are already short of it" {
+  (nordic, european) = (Description { region: "the Nordics" }, Description { region: "Europe" })
+
+  // Seven companies are European, five of them Nordic, and three of those Norwegian.
+  (spare, known, released, is_allowed) = each(
+    (2, european, nordic, true),
+    (3, european, nordic, false),
+    (3, nordic, european, true),
+    (3, nordic, norwegian.description, false),
+  )
+
+  (customer, preview) = (Customer { ..fjord, spare, known: [known] }, preview_of(released))
+  var ready = with_story(approved(preview))
+  ready.put_customer("fjord", customer)
+  refused = refusal(ready, "ed", state => {
+    set_stage(edit state, :published(release_of(preview)))
+    state.put_customer("fjord", Customer { ..customer, known: [known, released] })
+  })
+
+  if is_allowed { expect refused is none } else { expect refused == "no release uses the spare" }
+}
+
 test "a release doesn't have a present or a former name of the customer in it" {
   named =
     each(Customer { ..fjord, name: "In Norway" }, Customer { ..fjord, former_names: ["STORY"] })

@@ -8,8 +8,15 @@ pub data Preview { id: Text, description: Description, wording: Wording }
 
 pub data Approval { preview: Preview, by: Text }
 
-// `matches` and `minimum` are as they stood at the release.
-pub data Release { approval: Approval, by: Text, at: Moment, matches: Int, minimum: Int }
+// `matches`, `minimum` and `spare` are as they stood at the release.
+pub data Release {
+  approval: Approval,
+  by: Text,
+  at: Moment,
+  matches: Int,
+  minimum: Int,
+  spare: Int = 0,
+}
 
 pub type Stage =
   | draft

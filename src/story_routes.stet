@@ -26,7 +26,7 @@ pub fn add_routes(edit router: http.Router<Text>) {
 
 // ## Reading
 
-// `matches` counts the companies that fit this piece along with those released before it. The two
+// `matches` counts the companies that fit this piece along with those released before it. The three
 // numbers are today's, or for a released story, as they stood at its release.
 pub data PreviewView {
   id: Text,
@@ -35,6 +35,7 @@ pub data PreviewView {
   description: Description,
   matches: Int,
   minimum_matches: Int,
+  spare: Int,
 }
 
 pub data StoryView { id: Text, customer: Text, status: Text, draft: Draft, preview: PreviewView? }
@@ -49,9 +50,13 @@ pub fn view(state: State, viewer: Viewer, id: Str) -> StoryView {
 fn preview_view(state: State, viewer: Viewer, story: Story) -> PreviewView? {
   Preview { id, description, wording } = try story.preview()
   customer = state.customer(viewer, story.customer)
-  (matches, minimum_matches) = match story.release() {
-    some(release) => (release.matches, release.minimum)
-    none => (state.matches(viewer, customer.known + [description]), Int(customer.minimum))
+  (matches, minimum_matches, spare) = match story.release() {
+    some(release) => (release.matches, release.minimum, release.spare)
+    none => (
+      state.matches(viewer, customer.known + [description]),
+      Int(customer.minimum),
+      Int(customer.spare),
+    )
   }
 
   PreviewView {
@@ -61,6 +66,7 @@ fn preview_view(state: State, viewer: Viewer, story: Story) -> PreviewView? {
     description,
     matches,
     minimum_matches,
+    spare,
   }
 }
 
@@ -134,7 +140,7 @@ fn propose(state: State, viewer: Viewer, id: Str) -> Proposal {
   description = best_description(
     rows.value,
     customer.known,
-    customer.minimum,
+    customer.safe_minimum(rows.value),
     company,
     template.wanted(),
   ) else fail too_few_matches()

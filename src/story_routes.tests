@@ -1,7 +1,9 @@
 import tasks
 import server/scenarios
 import ./samples { market }
-import ./scenes { draft_json, open_office, table_json, with_server }
+import ./scenes {
+  draft_json, open_nordic_office, open_office, table_json, three_slots, with_server,
+}
 
 with scenarios
 
@@ -122,5 +124,16 @@ test "a word that only shares its consonants with the customer's name doesn't st
     _ = office.add_customer("fjord", 2)
     story = office.draft("fjord", "रिकॉर्ड टूट गया")  // "The record was broken"
     expect office.marketer.post("{story}/preview", "").status() == 200
+  })
+}
+
+test "a preview leaves the spare, and shows it beside the agreed number" {
+  with_server(() => {
+    (office, rita) = open_nordic_office()
+    office.set_spare(2)
+    shown = rita.get(office.preview(office.draft("fjord", three_slots)).path)
+    expect shown.text_at("preview.body") == "insurance, the Nordics, 10 to 4,999 staff"
+    expect shown.int_at("preview.matches") == 5
+    expect shown.int_at("preview.minimum_matches") == 3 and shown.int_at("preview.spare") == 2
   })
 }
