@@ -4,10 +4,11 @@ import server/access_test { Customer }
 import server/request_search
 import server/scenarios { Reply, TestClient, anonymous, day, wait }
 import ./companies { Company }
+import ./descriptions { Band, Description }
 import ./samples { banking, company, market, norway }
 import ./scenes {
   Office, Piece, appoint, draft_json, log_in, open_office, representative_role, role_path, sign_up,
-  table_json, with_server,
+  table_json, three_slots, with_server,
 }
 
 with scenarios
@@ -117,6 +118,9 @@ fn set_up_customer(name: Str) -> Customer {
   for piece in pieces[2..] { expect piece.approve(representative).status() == 200 }
   for piece in pieces[3..] { expect piece.publish(office.editor).status() == 200 }
   expect pieces[4].withdraw(representative).status() == 200
+
+  chosen = Description { industry: "banking", region: "Norway", size: Band { min: 500, max: 999 } }
+  expect office.choose(office.draft(name, three_slots), chosen).status() == 200
   Customer {
     people: [representative],
     staff: [office.marketer, office.editor, office.admin],

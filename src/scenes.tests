@@ -2,6 +2,7 @@
 import json
 import server/scenarios { Reply, TestClient, anonymous, as_user }
 import ./companies { Company }
+import ./descriptions { Description }
 import ./main
 import ./samples { market, nordic_finance }
 
@@ -85,6 +86,10 @@ pub data Piece { path: Text, preview: Text }
 pub fn Office.preview(self, path: Str) -> Piece {
   id = @marketer.post("{path}/preview", "").text_at("preview.id")
   Piece { path, preview: json.object().put("preview", id).finish() }
+}
+
+pub fn Office.choose(self, story: Str, description: Description) -> Reply {
+  @marketer.post("{story}/preview", json.object().put("description", description).finish())
 }
 
 pub fn Piece.approve(self, by: TestClient) -> Reply { by.post("{@path}/approval", @preview) }

@@ -61,10 +61,19 @@ pub fn best_description(
 }
 
 // It says nothing that the draft has no slot for, and its band is one of the fixed ones.
-spec fn is_allowed(description: Description, wanted: Wanted) -> Bool {
+pub spec fn is_allowed(description: Description, wanted: Wanted) -> Bool {
   (wanted.industry or description.industry is none)
     and (wanted.region or description.region is none)
     and (if description.size is some(band) { wanted.size and bands.has(band) })
+}
+
+pub fn Wanted.allows(self, description: Description) -> Bool {
+  claim result == is_allowed(description, self)
+
+  if description.industry is not none and not @industry { return false }
+  if description.region is not none and not @region { return false }
+  band = description.size else return true
+  @size and bands.has(band)
 }
 
 spec fn fitting(companies: [Company], description: Description) -> Int {

@@ -3,11 +3,11 @@ import error
 import json { Json }
 import server/http { Created, Reply, Request, Response, SignedIn }
 import server/verbs { Verbs }
-import ./customers { company_in, names_customer, too_few_matches }
+import ./choices { Subject }
+import ./customers { company_in, names_customer }
 import ./descriptions { Description }
 import ./drafts { Draft }
 import ./paging { Paging }
-import ./search { best_description }
 import ./state { database, State, Viewer }
 import ./stories { Preview, Story }
 
@@ -128,31 +128,45 @@ fn delete(caller: SignedIn<Text>, request: Request, id: Str) -> Response {
 
 // ## Previews
 
+fn subject_of(state: State, viewer: Viewer, story: Story) -> Subject {
+  (customer, companies) = (state.customer(viewer, story.customer), state.company_table(viewer))
+  row = company_in(companies.value, story.customer)
+  Subject { customer, companies, row }
+}
+
 data Proposal { draft: Draft, description: Description }
 
-fn propose(state: State, viewer: Viewer, id: Str) -> Proposal {
-  story = state.unreleased_story(viewer, id)
-  (customer, rows) = (state.customer(viewer, story.customer), state.company_table(viewer))
-  company = company_in(rows.value, story.customer)
-  template = story.draft.template()
-  if template.mentions(customer.names()) { fail names_customer() }
+fn propose(state: State, viewer: Viewer, id: Str, chosen: Description?) -> Proposal {
+  claim if succeeds and chosen is not none { result.description == chosen }
 
-  description = best_description(
-    rows.value,
-    customer.known,
-    customer.safe_minimum(rows.value),
-    company,
-    template.wanted(),
-  ) else fail too_few_matches()
-  if template.fill(description).mentions(customer.names()) { fail names_customer() }
+  story = state.unreleased_story(viewer, id)
+  (subject, template) = (subject_of(state, viewer, story), story.draft.template())
+  if chosen is some(choice) { subject.check_choice(choice, template.wanted()) }
+
+  names = subject.customer.names()
+  if template.mentions(names) { fail names_customer() }
+  description = chosen else subject.pick(template.wanted())
+  if template.fill(description).mentions(names) { fail names_customer() }
   Proposal { draft: story.draft, description }
 }
 
-// The search comes before the change, so that other writers don't wait for it. If the table or
-// what's known changes meanwhile, the check at the release notices, as it does any later change.
-fn make_preview(caller: SignedIn<Text>, request: Request, id: Str) -> Response {
+// Without a description, the service picks one.
+data Choice is Json { description: Description? }
+
+// The search comes before the change, so that other writers don't wait for it. If the table, the
+// spare or what's known changes meanwhile, the check at the release notices, as it does any later
+// change.
+fn make_preview(
+  caller: SignedIn<Text>,
+  request: Request,
+  id: Str,
+  body: http.Body,
+  choice: http.Later<Choice>,
+) -> Response {
+  _ = database.state().viewer(caller, :draft)  // Anyone else gets 403, whatever they sent.
+  chosen = if body.bytes.is_empty() { none } else { choice.read().description }
   Proposal { draft, description } =
-    database.read(request, state => propose(state, state.viewer(caller, :draft), id))
+    database.read(request, state => propose(state, state.viewer(caller, :draft), id, chosen))
 
   database.write(request, caller, (state, tx) => {
     viewer = state.writer(tx, :draft)

@@ -1,0 +1,49 @@
+// The descriptions that a story may be given, whether the service picks one or a marketer does.
+import error
+import ./companies { Company }
+import ./customers { Customer, too_few_matches }
+import ./descriptions { Description, crowd }
+import ./search { Wanted, best_description, is_allowed }
+
+// The customer that a story is about, with today's table and its own row in it.
+pub data Subject { customer: Customer, companies: Frozen<List<Company>>, row: Company }
+
+// It uses only the draft's slots and the fixed bands, and is true and safe.
+spec fn Subject.may_choose(self, description: Description, wanted: Wanted) -> Bool {
+  is_allowed(description, wanted)
+    and description.fits(@row)
+    and @customer.is_safe(@companies.value, description)
+}
+
+// What's already known fits fewer than the agreed number.
+spec fn Subject.is_exposed(self) -> Bool {
+  crowd(@companies.value, @customer.known) < @customer.minimum
+}
+
+// Fails with the first reason why a marketer can't choose `description`.
+pub fn Subject.check_choice(self, description: Description, wanted: Wanted) {
+  claim succeeds == @may_choose(description, wanted)
+
+  if not wanted.allows(description) {
+    fail error.bad_request(
+      "the description has a detail with no slot, or a band that isn't one of the fixed ones",
+      code: "bad_description",
+    )
+  }
+
+  if not description.fits(@row) {
+    fail error.conflict("the description isn't true of the customer", code: "not_true")
+  }
+
+  _ = @customer.check_safe(@companies.value, description)
+}
+
+// The most informative description that could be chosen.
+pub fn Subject.pick(self, wanted: Wanted) -> Description {
+  claim fails == @is_exposed()
+  claim if succeeds { @may_choose(result, wanted) }
+
+  minimum = @customer.safe_minimum(@companies.value)
+  best_description(@companies.value, @customer.known, minimum, @row, wanted)
+    else fail too_few_matches()
+}
