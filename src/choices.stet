@@ -3,7 +3,7 @@ import error
 import ./companies { Company }
 import ./customers { Customer, too_few_matches }
 import ./descriptions { Description, crowd }
-import ./search { Wanted, best_description, is_allowed }
+import ./search { Candidate, Wanted, best_candidates, best_description, is_allowed }
 
 // The customer that a story is about, with today's table and its own row in it.
 pub data Subject { customer: Customer, companies: Frozen<List<Company>>, row: Company }
@@ -46,4 +46,28 @@ pub fn Subject.pick(self, wanted: Wanted) -> Description {
   minimum = @customer.safe_minimum(@companies.value)
   best_description(@companies.value, @customer.known, minimum, @row, wanted)
     else fail too_few_matches()
+}
+
+// The descriptions that are worth choosing, best first.
+pub fn Subject.options(self, wanted: Wanted) -> List<Candidate> {
+  claim fails == @is_exposed()
+  claim if succeeds {
+    every option in result {
+      @may_choose(option.description, wanted)
+        and option.matches == crowd(@companies.value, @customer.known + [option.description])
+    }
+  }
+
+  claim if succeeds {
+    every other: Description {
+      if @may_choose(other, wanted) {
+        any option in result { option.description.is_as_narrow_as(other, @row) }
+      }
+    }
+  }
+
+  minimum = @customer.safe_minimum(@companies.value)
+  options = best_candidates(@companies.value, @customer.known, minimum, @row, wanted)
+  if options.is_empty() { fail too_few_matches() }
+  options
 }

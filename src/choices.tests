@@ -2,7 +2,7 @@ import json
 import server/scenarios { Reply }
 import ./descriptions { Band }
 import ./samples { nordic_finance }
-import ./scenes { Piece, open_nordic_office, table_json, three_slots, with_server }
+import ./scenes { Office, Piece, open_nordic_office, table_json, three_slots, with_server }
 
 const mid_sized = Band { min: 500, max: 999 }
 const nordic_insurer = Description { industry: "insurance", region: "the Nordics", size: mid_sized }
@@ -142,5 +142,108 @@ test "a chosen description can't complete the customer's name" with scenarios {
     named = office.draft("fjord", `Fjord Finance is in {industry}`)
     expect refusal(office.choose(named, Description {})) == "409 names_customer"
     expect refusal(office.choose(named, Description { industry: "banking" })) == "409 not_true"
+  })
+}
+
+// ## The options
+
+data Listed is json.Json { description: Description, matches: Int }
+
+// Each of a story's options in words, with its matches.
+fn Office.options(self, story: Str) -> List<Text> {
+  listed = json.decode_strict<List<Listed>>(@marketer.get("{story}/options").json_at("options"))
+  listed.map(option => {
+    said = option.description
+    "{said.industry_words()}, {said.region_words()}, {said.size_words()} ({option.matches})"
+  })
+}
+
+fn Office.has_one_option(self, story: Str, description: Description, matches: Int) -> Bool {
+  @marketer.get("{story}/options").json_at("options")
+    == "[{json.encode(Listed { description, matches })}]"
+}
+
+test "only a marketer sees the options, and looking changes nothing" with scenarios {
+  with_server(() => {
+    (office, rita) = open_nordic_office()
+    story = office.approved(rita, three_slots).path
+    before = rita.get(story).body
+    expect office.options(story) == [
+      "insurance, Norway, 10 to 4,999 staff (3)",
+      "insurance, the Nordics, 500 to 999 staff (3)",
+      "finance, Norway, 500 to 999 staff (3)",
+    ]
+
+    expect rita.get(story).body == before
+    for other in [rita, office.editor, office.admin] {
+      expect other.get("{story}/options").status() == 403
+    }
+  })
+}
+
+test "the options keep the spare" with scenarios {
+  with_server(() => {
+    (office, _) = open_nordic_office()
+    story = office.draft("fjord", three_slots)
+    office.set_spare(2)
+    expect office.options(story) == [
+      "insurance, the Nordics, 10 to 4,999 staff (5)",
+      "finance, Norway, 10 to 4,999 staff (5)",
+      "finance, the Nordics, 500 to 999 staff (6)",
+    ]
+
+    office.set_spare(100)
+    expect office.options(story) == ["finance, the Nordics, 10 to 4,999 staff (8)"]
+  })
+}
+
+test "a customer with none to spare can have more pieces that rule nobody out" with scenarios {
+  with_server(() => {
+    (office, rita) = open_nordic_office()
+    first = piece_of(office.choose(office.draft("fjord", three_slots), nordic_insurer))
+    _ = first.approve(rita)
+    expect first.publish(office.editor).status() == 200 and first.withdraw(rita).status() == 200
+    office.set_spare(2)
+
+    second = office.approved(rita, `{region}`)
+    expect office.has_one_option(second.path, Description { region: "the Nordics" }, 3)
+    expect second.publish(office.editor).text_at("preview.body") == "the Nordics"
+
+    _ = rita.put("/customers/fjord/minimum", `{"minimum_matches":4}`)
+    third = office.draft("fjord", three_slots)
+    expect refusal(office.marketer.get("{third}/options")) == "409 too_few_matches"
+  })
+}
+
+test "the options and their matches count what's already known" with scenarios {
+  with_server(() => {
+    (office, rita) = open_nordic_office()
+    broad = Description { ..nordic_insurer, industry: "finance" }
+    first = piece_of(office.choose(office.draft("fjord", three_slots), broad))
+    _ = first.approve(rita)
+    expect first.publish(office.editor).status() == 200
+    office.set_spare(1)
+
+    (size, industry) = (office.draft("fjord", `{size}`), office.draft("fjord", `{industry}`))
+    expect office.has_one_option(size, Description { size: mid_sized }, 6)
+    expect office.has_one_option(industry, Description { industry: "finance" }, 6)
+    expect refusal(office.choose(industry, Description { industry: "insurance" }))
+      == "409 uses_spare"
+  })
+}
+
+test "the options are refused as a preview is, except for the customer's name" with scenarios {
+  with_server(() => {
+    (office, rita) = open_nordic_office()
+    named = office.draft("fjord", "About Fjord Group")
+    expect office.has_one_option(named, Description {}, 8)
+
+    piece = office.approved(rita, three_slots)
+    expect piece.publish(office.editor).status() == 200
+    expect refusal(office.marketer.get("{piece.path}/options")) == "409 already_released"
+
+    _ = office.marketer.put("/companies", table_json(nordic_finance()[1..]))
+    expect refusal(office.marketer.get("{named}/options")) == "409 not_in_table"
+    expect office.marketer.get("/stories/unknown/options").status() == 404
   })
 }

@@ -33,6 +33,25 @@ pub fn Description.fits(self, company: Company) -> Bool {
     and label_fits(@region, company.region)
 }
 
+// Whether this is at least as narrow as `other` in all three details. Both describe `company`.
+pub fn Description.is_as_narrow_as(self, other: Description, company: Company) -> Bool {
+  lies_inside(@size, other.size)
+    and breadth(@industry, company.industry) <= breadth(other.industry, company.industry)
+    and breadth(@region, company.region) <= breadth(other.region, company.region)
+}
+
+// A label's first place in a row's list. One that's left unsaid comes after them all.
+fn breadth(label: Label?, labels: [Label]) -> Int {
+  labels.find_where(listed => listed == label) else labels.size
+}
+
+fn lies_inside(size: Band?, other: Band?) -> Bool {
+  outer = other else return true
+  inner = size else return false
+  most = outer.max else return inner.min >= outer.min
+  inner.min >= outer.min and inner.max is some(inner_most) and inner_most <= most
+}
+
 // What several pieces say together. Testing a company against it takes no longer for hundreds of
 // pieces than for a few.
 pub type Combined {

@@ -131,6 +131,7 @@ fn set_up_customer(name: Str) -> Customer {
       "PUT /customers/:company/spare",
       "POST /customers/:company/stories",
       "PUT DELETE /stories/:id",
+      "GET /stories/:id/options",
       "POST /stories/:id/preview",
       "POST /stories/:id/publication",
     ],

@@ -1,4 +1,4 @@
-// Finds the most informative description of a customer that still fits enough companies.
+// Finds the most informative descriptions of a customer that still fit enough companies.
 import ./companies { Company, Label }
 import ./descriptions { Band, Description, band_fits, combine, crowd, label_fits }
 
@@ -9,8 +9,8 @@ pub data Wanted { industry: Bool = false, region: Bool = false, size: Bool = fal
 // to its neighbors', would give that number away.
 const rungs = [1, 10, 50, 100, 250, 500, 1_000, 2_500, 5_000, 10_000, 25_000, 50_000, 100_000]
 
-// `matches` is how many companies the description fits when it's read alone.
-data Candidate { description: Description, matches: Int }
+// How many companies a description fits along with what's known, and when it's read alone.
+pub data Candidate { description: Description, matches: Int, matches_alone: Int }
 
 // Returns none if what's `known` from earlier pieces already fits fewer than `minimum` companies.
 //
@@ -40,6 +40,18 @@ pub fn best_description(
     }
   }
 
+  best_candidates(companies, known, minimum, customer, wanted).first()?.description
+}
+
+// The true descriptions that leave `minimum` companies, best first. One is left out if an earlier
+// one is at least as narrow.
+pub fn best_candidates(
+  companies: [Company],
+  known: [Description],
+  minimum: Int,
+  customer: Company,
+  wanted: Wanted,
+) -> List<Candidate> {
   combined = combine(known)
   suspects = companies.filter(company => combined.fits(company))
   prove every piece: Description {
@@ -57,7 +69,22 @@ pub fn best_description(
     size_options(customer.staff, wanted.size),
   )
 
-  safe.min_by(candidate => (blanks(candidate.description), candidate.matches))?.description
+  ranked = safe.sorted_by(candidate => (blanks(candidate.description), candidate.matches_alone))
+  without_broader(ranked, customer)
+}
+
+fn without_broader(ranked: [Candidate], customer: Company) -> List<Candidate> {
+  var kept = List<Candidate>()
+  for candidate in ranked {
+    // Each one that was left out has a kept one that's as narrow, so it needn't be compared.
+    if not kept.any(
+      earlier => earlier.description.is_as_narrow_as(candidate.description, customer)
+    ) {
+      kept.push(candidate)
+    }
+  }
+
+  kept
 }
 
 // It says nothing that the draft has no slot for, and its band is one of the fixed ones.
@@ -97,8 +124,9 @@ fn safe_candidates(
 ) -> List<Candidate> {
   claim every candidate in result {
     is_among(candidate.description, industries, regions, sizes)
-      and fitting(suspects, candidate.description) >= minimum
-      and candidate.matches == fitting(companies, candidate.description)
+      and candidate.matches >= minimum
+      and candidate.matches == fitting(suspects, candidate.description)
+      and candidate.matches_alone == fitting(companies, candidate.description)
   }
 
   claim every other: Description {
@@ -123,9 +151,11 @@ fn safe_candidates(
           }
         }
 
-        if suspect_staff.count(staff => band_fits(size, staff)) < minimum { continue }
-        matches = all_staff.count(staff => band_fits(size, staff))
-        safe.push(Candidate { description: Description { industry, region, size }, matches })
+        matches = suspect_staff.count(staff => band_fits(size, staff))
+        if matches < minimum { continue }
+        matches_alone = all_staff.count(staff => band_fits(size, staff))
+        description = Description { industry, region, size }
+        safe.push(Candidate { description, matches, matches_alone })
       }
     }
   }

@@ -15,6 +15,7 @@ pub fn add_routes(edit router: http.Router<Text>) {
   router.read("GET /customers/:company/stories", list)
   router.read("GET /stories/:id", show)
   router.write("DELETE /stories/:id", delete)
+  router.read("GET /stories/:id/options", list_options)
   router.write("POST /stories/:id/preview", make_preview)
 
   // The longest draft fits even if JSON escapes all of it.
@@ -132,6 +133,19 @@ fn subject_of(state: State, viewer: Viewer, story: Story) -> Subject {
   (customer, companies) = (state.customer(viewer, story.customer), state.company_table(viewer))
   row = company_in(companies.value, story.customer)
   Subject { customer, companies, row }
+}
+
+data OptionView { description: Description, matches: Int }
+data OptionList is Json { options: List<OptionView> }
+
+fn list_options(caller: SignedIn<Text>, request: Request, id: Str) -> OptionList {
+  database.read(request, state => {
+    viewer = state.viewer(caller, :draft)
+    story = state.unreleased_story(viewer, id)
+    found = subject_of(state, viewer, story).options(story.draft.template().wanted())
+    options = found.map(it => OptionView { description: it.description, matches: it.matches })
+    OptionList { options }
+  })
 }
 
 data Proposal { draft: Draft, description: Description }
