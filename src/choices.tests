@@ -1,7 +1,8 @@
 import json
 import server/scenarios { Reply }
+import ./companies { Label, Labels }
 import ./descriptions { Band }
-import ./samples { nordic_finance }
+import ./samples { company, nordic_finance }
 import ./scenes { Office, Piece, open_nordic_office, table_json, three_slots, with_server }
 
 const mid_sized = Band { min: 500, max: 999 }
@@ -246,4 +247,130 @@ test "the options are refused as a preview is, except for the customer's name" w
     expect refusal(office.marketer.get("{named}/options")) == "409 not_in_table"
     expect office.marketer.get("/stories/unknown/options").status() == 404
   })
+}
+
+// ## A slow model, which calls none of the code that it checks
+
+// Few choices, so that companies are often alike. The labels overlap without nesting, so a narrower
+// one may fit more companies, and one list has a label twice.
+const label_lists: [Labels; 4] = [["a", "c"], ["b", "c"], ["c", "a", "c"], ["a"]]
+type Small = Int where 0 <= it <= 3
+data Sketch { industry: Small, region: Small, staff: Small }
+
+fn Sketch.company(self) -> Company {
+  company("any", label_lists[@industry], label_lists[@region], [9, 10, 50, 100_000][@staff])
+}
+
+const edges = [1, 10, 50, 100, 250, 500, 1_000, 2_500, 5_000, 10_000, 25_000, 50_000, 100_000]
+
+// A description, as places in a row's labels and in `edges`. A place past the end is no limit.
+data Places { industry: Int, region: Int, low: Int, high: Int }
+
+fn Places.description(self, row: Company) -> Description {
+  band = Band { min: edges[@low], max: edges.get(@high).map(edge => edge - 1) }
+  Description {
+    industry: row.industry.get(@industry),
+    region: row.region.get(@region),
+    size: if @high - @low == edges.size { none } else { band },
+  }
+}
+
+fn Places.is_within(self, other: Places) -> Bool {
+  @industry <= other.industry
+    and @region <= other.region
+    and @low >= other.low
+    and @high <= other.high
+}
+
+fn is_true_of(said: Description, row: Company) -> Bool {
+  (said.industry is none or row.industry.any(label => label == said.industry))
+    and (said.region is none or row.region.any(label => label == said.region))
+    and (said.size?.min else row.staff) <= row.staff <= (said.size?.max else row.staff)
+}
+
+fn true_places(row: Company, wanted: Wanted) -> List<Places> {
+  var found = List<Places>()
+  for industry in 0..=row.industry.size {
+    for region in 0..=row.region.size {
+      for low in 0..edges.size {
+        for high in low + 1..=edges.size { found.push(Places { industry, region, low, high }) }
+      }
+    }
+  }
+
+  found.filter(places => {
+    said = places.description(row)
+    is_true_of(said, row)
+      and (wanted.industry or said.industry is none)
+      and (wanted.region or said.region is none)
+      and (wanted.size or said.size is none)
+  })
+}
+
+// The companies that fit `said` and all that's known.
+fn Subject.left_by(self, said: Description) -> Int {
+  @companies.value.count(
+    row => is_true_of(said, row) and @customer.known.all(piece => is_true_of(piece, row))
+  )
+}
+
+fn Subject.seems_safe(self, said: Description) -> Bool {
+  left = @left_by(said)
+  left >= @customer.minimum
+    and (left >= @customer.minimum + @customer.spare or left == @left_by(Description {}))
+}
+
+fn Subject.model_options(self, wanted: Wanted) -> List<Description> {
+  safe = true_places(@row, wanted).filter(places => @seems_safe(places.description(@row)))
+  ranked = safe.sorted_by(places => {
+    said = places.description(@row)
+    unsaid = [said.industry is none, said.region is none, said.size is none].count(it => it)
+    alone = @companies.value.count(row => is_true_of(said, row))
+    (unsaid, alone, places.industry, places.region, places.high - places.low, places.low)
+  })
+
+  var options = List<Description>()
+  for at, places in ranked {
+    if not ranked[..at].any(earlier => earlier.is_within(places)) {
+      options.push(places.description(@row))
+    }
+  }
+
+  options
+}
+
+// A story: the spare that's set first, its slots, and which of its options is published.
+data Turn { spare: Small, wanted: Wanted, taken: Small }
+
+test "the options, the pick and each choice agree with the model, over a series of pieces" (
+  first_rows: [Sketch; 4],
+  more_rows: List<Sketch>,
+  caution: Small,
+  turns: [Turn; 3],
+) {
+  rows = first_rows.map(it => it.company()) + more_rows.map(it => it.company())
+  customer = Customer { name: "any", minimum: 2 + caution }
+  var subject = Subject { customer, row: rows[0], companies: Frozen.of(rows) }
+  for Turn { spare, wanted, taken } in turns {
+    subject.customer.spare = spare
+    for places in true_places(subject.row, wanted) {
+      said = places.description(subject.row)
+      if subject.seems_safe(said) {
+        subject.check_choice(said, wanted)
+      } else {
+        expect subject.check_choice(said, wanted) fails error.Error { status: 409, .. }
+      }
+    }
+
+    expected = subject.model_options(wanted)
+    if expected.is_empty() {
+      expect subject.options(wanted) fails error.Error { status: 409, .. }
+      return
+    }
+
+    expect subject.options(wanted).map(option => (option.description, option.matches))
+      == expected.map(said => (said, subject.left_by(said)))
+    expect subject.pick(wanted) == expected[0]
+    subject.customer.known.push(expected[taken % expected.size])
+  }
 }
