@@ -3,7 +3,9 @@ import error
 import ./companies { Company }
 import ./customers { Customer, too_few_matches }
 import ./descriptions { Description, crowd }
-import ./search { Candidate, Wanted, best_candidates, best_description, is_allowed }
+import ./search {
+  Candidate, Wanted, best_candidates, best_description, is_allowed, is_as_informative,
+}
 
 // The customer that a story is about, with today's table and its own row in it.
 pub data Subject { customer: Customer, companies: Frozen<List<Company>>, row: Company }
@@ -42,6 +44,11 @@ pub fn Subject.check_choice(self, description: Description, wanted: Wanted) {
 pub fn Subject.pick(self, wanted: Wanted) -> Description {
   claim fails == @is_exposed()
   claim if succeeds { @may_choose(result, wanted) }
+  claim if succeeds {
+    every other: Description {
+      if @may_choose(other, wanted) { is_as_informative(@companies.value, result, other) }
+    }
+  }
 
   minimum = @customer.safe_minimum(@companies.value)
   best_description(@companies.value, @customer.known, minimum, @row, wanted)

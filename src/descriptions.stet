@@ -42,10 +42,19 @@ pub fn Description.is_as_narrow_as(self, other: Description, company: Company) -
 
 // A label's first place in a row's list. One that's left unsaid comes after them all.
 fn breadth(label: Label?, labels: [Label]) -> Int {
+  claim 0 <= result <= labels.size and every earlier in labels[..result] { earlier != label }
+  claim if label_fits(label, labels) { labels.get(result) == label }
+
   labels.find_where(listed => listed == label) else labels.size
 }
 
 fn lies_inside(size: Band?, other: Band?) -> Bool {
+  claim if result {
+    every staff: Int {
+      if band_fits(size, staff) { band_fits(other, staff) }
+    }
+  }
+
   outer = other else return true
   inner = size else return false
   most = outer.max else return inner.min >= outer.min

@@ -33,9 +33,7 @@ pub fn best_description(
       if other.fits(customer)
           and is_allowed(other, wanted)
           and crowd(companies, known + [other]) >= minimum {
-        blanks(best) < blanks(other)
-          or (blanks(best) == blanks(other)
-            and fitting(companies, best) <= fitting(companies, other))
+        is_as_informative(companies, best, other)
       }
     }
   }
@@ -52,6 +50,60 @@ pub fn best_candidates(
   customer: Company,
   wanted: Wanted,
 ) -> List<Candidate> {
+  claim result.is_empty() == (crowd(companies, known) < minimum)
+  claim every candidate in result {
+    qualifies(candidate.description, companies, known, minimum, customer, wanted)
+      and candidate.matches == crowd(companies, known + [candidate.description])
+  }
+
+  claim every other: Description {
+    if qualifies(other, companies, known, minimum, customer, wanted) {
+      is_covered(other, result, customer)
+        and is_as_informative(companies, result[0].description, other)
+    }
+  }
+
+  ranked = all_candidates(companies, known, minimum, customer, wanted)
+    .sorted_by(candidate => (blanks(candidate.description), candidate.matches_alone))
+  without_broader(ranked, customer)
+}
+
+spec fn qualifies(
+  description: Description,
+  companies: [Company],
+  known: [Description],
+  minimum: Int,
+  customer: Company,
+  wanted: Wanted,
+) -> Bool {
+  description.fits(customer)
+    and is_allowed(description, wanted)
+    and crowd(companies, known + [description]) >= minimum
+}
+
+spec fn is_covered(description: Description, candidates: [Candidate], customer: Company) -> Bool {
+  any candidate in candidates { candidate.description.is_as_narrow_as(description, customer) }
+}
+
+// They're in the order that settles a tie.
+fn all_candidates(
+  companies: [Company],
+  known: [Description],
+  minimum: Int,
+  customer: Company,
+  wanted: Wanted,
+) -> List<Candidate> {
+  claim result.is_empty() == (crowd(companies, known) < minimum)
+  claim every candidate in result {
+    qualifies(candidate.description, companies, known, minimum, customer, wanted)
+      and candidate.matches == crowd(companies, known + [candidate.description])
+      and candidate.matches_alone == fitting(companies, candidate.description)
+  }
+
+  claim every other: Description {
+    if qualifies(other, companies, known, minimum, customer, wanted) { is_listed(other, result) }
+  }
+
   combined = combine(known)
   suspects = companies.filter(company => combined.fits(company))
   prove every piece: Description {
@@ -60,7 +112,7 @@ pub fn best_candidates(
 
   prove fitting(suspects, Description {}) == crowd(companies, known)
 
-  safe = safe_candidates(
+  safe_candidates(
     companies,
     suspects,
     minimum,
@@ -68,12 +120,13 @@ pub fn best_candidates(
     label_options(customer.region, wanted.region),
     size_options(customer.staff, wanted.size),
   )
-
-  ranked = safe.sorted_by(candidate => (blanks(candidate.description), candidate.matches_alone))
-  without_broader(ranked, customer)
 }
 
 fn without_broader(ranked: [Candidate], customer: Company) -> List<Candidate> {
+  claim result.first() == ranked.first()
+  claim every candidate in result { ranked.has(candidate) }
+  claim every candidate in ranked { is_covered(candidate.description, result, customer) }
+
   var kept = List<Candidate>()
   for candidate in ranked {
     // Each one that was left out has a kept one that's as narrow, so it needn't be compared.
@@ -101,6 +154,11 @@ pub fn Wanted.allows(self, description: Description) -> Bool {
   if description.region is not none and not @region { return false }
   band = description.size else return true
   @size and bands.has(band)
+}
+
+pub spec fn is_as_informative(companies: [Company], best: Description, other: Description) -> Bool {
+  blanks(best) < blanks(other)
+    or (blanks(best) == blanks(other) and fitting(companies, best) <= fitting(companies, other))
 }
 
 spec fn fitting(companies: [Company], description: Description) -> Int {
