@@ -16,12 +16,13 @@ pub type Action =
   | withdraw
 
 table may(role: Role, action: Action) -> Bool {
-  _                    | :see_customers or :see_stories        => true
-  :marketer or :editor | :see_table                            => true
-  :marketer            | :supply_table or :add_customer or :set_spare or :draft => true
-  :editor              | :publish or :withdraw                 => true
-  :representative(_)   | :set_minimum or :approve or :withdraw => true
-  _                    | _                                     => false
+  _                    | :see_customers or :see_stories           => true
+  :marketer or :editor | :see_table                               => true
+  :marketer            | :supply_table or :add_customer or :draft => true
+  :marketer            | :set_spare                               => true
+  :editor              | :publish or :withdraw                    => true
+  :representative(_)   | :set_minimum or :approve or :withdraw    => true
+  _                    | _                                        => false
 }
 
 // No role can both write a story and approve it, or both approve it and publish it.
