@@ -92,7 +92,10 @@ pub fn Customer.check_safe(self, companies: [Company], description: Description)
 
   matches = count_matches(companies, @known + [description])
   if matches < @minimum { fail too_few_matches() }
-  if matches < @safe_minimum(companies) { fail uses_spare() }
+  if matches < @minimum + @spare and matches < count_matches(companies, @known) {
+    fail uses_spare()
+  }
+
   matches
 }
 
