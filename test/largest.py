@@ -3,6 +3,7 @@
 
 It's run in an empty folder, with the program's path in PROGRAM and a free port in PORT.
 """
+import collections
 import http.client
 import itertools
 import json
@@ -58,6 +59,29 @@ def company(number, industry=INDUSTRIES, region=REGIONS, staff=1_500, name="Comp
     return {"id": f"c{number}", "name": name, "industry": industry, "region": region, "staff": staff}
 
 
+def expected_options(rows, minimum):
+    """For a customer with every label and 1,500 staff, where each slot can be filled safely."""
+    kinds = collections.Counter((len(c["industry"]), len(c["region"]), c["staff"]) for c in rows)
+    ends = RUNGS + [float("inf")]
+    safe = []
+    for i, r, low, high in itertools.product(range(6), range(6), range(7), range(7, 14)):
+        matches = sum(
+            count
+            for (industries, regions, staff), count in kinds.items()
+            if i < industries and r < regions and ends[low] <= staff < ends[high]
+        )
+        if matches >= minimum and high - low < len(RUNGS):
+            safe.append((matches, i, r, high - low, low, high))
+    options, earlier = [], []
+    for matches, i, r, _, low, high in sorted(safe):
+        if not any(a <= i and b <= r and c >= low and d <= high for a, b, c, d in earlier):
+            size = {"min": ends[low]} | ({"max": ends[high] - 1} if high < len(RUNGS) else {})
+            description = {"industry": INDUSTRIES[i], "region": REGIONS[r], "size": size}
+            options.append({"description": description, "matches": matches})
+        earlier.append((i, r, low, high))
+    return options
+
+
 def exercise():
     admin = call(None, "POST", "/login", ADMIN)
     marketer, editor = appoint(admin, "mia", "marketer"), appoint(admin, "edda", "editor")
@@ -67,7 +91,10 @@ def exercise():
 
     def release(draft):
         story = call(marketer, "POST", "/customers/{}/stories", draft, at="c0")["id"]
-        preview = call(marketer, "POST", "/stories/{}/preview", at=story)["preview"]
+        options = call(marketer, "GET", "/stories/{}/options", at=story)["options"]
+        for choice in [None, {"description": options[0]["description"]}]:
+            preview = call(marketer, "POST", "/stories/{}/preview", choice, at=story)["preview"]
+            assert options[0].items() <= preview.items()
         call(representative, "POST", "/stories/{}/approval", {"preview": preview["id"]}, at=story)
         return call(editor, "POST", "/stories/{}/publication", {"preview": preview["id"]}, at=story)
 
@@ -86,6 +113,7 @@ def exercise():
     call(marketer, "PUT", "/companies", {"companies": rows})
     assert call(editor, "GET", "/companies")["companies"] == rows
 
+    call(marketer, "PUT", "/customers/{}/spare", {"spare": COMPANIES}, at="c0")
     results = {f"r{i}": {"value": 999_999_999_999.5} for i in range(100)}
     body = ("{industry}{region}{size}{result:r99}" * 1_388).ljust(50_000, "z")
     story = release({"title": "t" * 300, "body": body, "results": results})
@@ -102,6 +130,18 @@ def exercise():
     assert len(call(representative, "GET", "/customers")["customers"]) == 1
     assert call(editor, "GET", "/customers/{}/stories?limit=200", at="c0")["next"]
     assert call(None, "GET", "/published?limit=200")["next"]
+
+    # The list of options is long when each narrower label fits more companies, since it's then
+    # usually ranked later, and few are left out for it.
+    for i, row in enumerate(rows[2:]):
+        row["industry"], row["region"] = INDUSTRIES[: 1 + i % 6], REGIONS[: 1 + i // 6 % 6]
+        row["staff"] = RUNGS[i % len(RUNGS)]
+    call(marketer, "PUT", "/companies", {"companies": rows})
+    other = appoint(admin, "rolf", {"representative": "c1"})
+    call(other, "PUT", "/customers/{}/minimum", {"minimum_matches": 300}, at="c1")
+    varied = call(marketer, "POST", "/customers/{}/stories", story["draft"], at="c1")["id"]
+    options = call(marketer, "GET", "/stories/{}/options", at=varied)["options"]
+    assert options == expected_options(rows, 300)
     return story
 
 
