@@ -21,7 +21,7 @@ None. The owner has settled the earlier ones, which are under "Decided" below.
 - The agreed number is at least 2, and the customer counts as one of the companies that match.
 - A label fits every company that lists exactly that text under the same heading, at any level. So one that's spelled two ways is counted as two smaller groups.
 - Size bands begin only at 1, 10, 50, 100, 250, 500, 1,000, 2,500, 5,000, 10,000, 25,000, 50,000 or 100,000 staff, and end just below one of those or not at all.
-- The most informative description is the one that fills the most slots, and then fits the fewest companies when read alone. A tie goes to the narrowest industry, then region, then band. Between bands, that's the one made of the fewest of those steps, and then the lower.
+- The most informative description is the one that fills the most slots, and then fits the fewest companies when read alone. A tie goes to the narrowest industry, then region, then band. Between bands, that's the one that spans the fewest of the numbers above, and then the lower.
 - A label that a customer's row lists twice is as narrow as its first place.
 - The spare is shown beside a preview's agreed number too. For a released story it's as it stood at the release, and 0 if that was before there were spares.
 - A choice is judged once the story is found to be unreleased and its customer to be in the table, and before the search for the customer's name.

@@ -2,14 +2,14 @@
 
 An HTTP service that publishes business case studies under descriptions that are broad enough to protect the customer, even when several pieces are read together.
 
-A marketer supplies a table of comparable companies and drafts a story with slots. The service fills them with the most informative description that, along with everything ever released about that customer, still fits the agreed number of companies. The customer's representative approves the preview, and an editor publishes it.
+A marketer supplies a table of comparable companies and drafts a story with slots. The service fills them with the most informative description that, along with everything ever released about that customer, still fits the agreed number of companies, and any more that the marketer wants to spare. The marketer may choose another that's true and safe. The customer's representative approves the preview, and an editor publishes it.
 
 ## Running it
 
     stet build
     ADMIN_NAME=admin ADMIN_PASSWORD='a long password' tmp/main
 
-It listens on 127.0.0.1:8080 and keeps its data in data/. HOST, PORT and DATA change those. This takes one story all the way, with curl and jq:
+It listens on 127.0.0.1:8080 and keeps its data in data/. HOST, PORT and DATA change those. Data from before there were spares still opens, but going back to that version takes a backup. This takes one story all the way, with curl and jq:
 
 ```sh
 api() { curl -s -X "$2" "127.0.0.1:8080$3" -H "Authorization: Bearer $1" ${4:+--json "$4"}; }
@@ -49,19 +49,24 @@ The last line prints "A firm in insurance, based in the Nordics with 500 to 999 
 | `POST /customers` | marketer | Makes a company in the table a customer |
 | `GET /customers`, `GET /customers/:company` | any role | Lists customers, or shows what's `known` about one and how many companies that `matches` |
 | `PUT /customers/:company/minimum` | representative | Changes `minimum_matches`, the agreed number |
+| `PUT /customers/:company/spare` | marketer | Changes the `spare`, which starts at 0 and may be up to 20,000 |
 | `POST /customers/:company/stories`, `PUT` or `DELETE /stories/:id` | marketer | Writes, revises or deletes an unreleased story |
 | `GET /customers/:company/stories`, `GET /stories/:id` | any role | Lists stories, or shows one with its preview |
-| `POST /stories/:id/preview` | marketer | Fills the slots, for the representative to see |
+| `GET /stories/:id/options` | marketer | Lists all the `options`, best first, each with its `description` and `matches` |
+| `POST /stories/:id/preview` | marketer | Fills the slots for the representative to see, from the `description` that's sent, or else the first option |
 | `POST` or `DELETE /stories/:id/approval` | representative | Approves the `preview` with the given id, or takes that back |
 | `POST /stories/:id/publication` | editor | Publishes the `preview` with the given id |
 | `DELETE /stories/:id/publication` | editor, representative | Withdraws the story |
 | `GET /published`, `GET /published/:id` | anyone | Lists published stories, or shows one and those `linked` to it |
 | `GET /healthz` | anyone | Says that the server is up |
 
-A representative reaches only their own customer. Lists take `limit`, and `from`, which is the last page's `next`. A refusal has an `error` code, such as `too_few_matches`, `no_longer_true` or `not_approved`, and a `message`. After the first two, make a new preview and have it approved.
+A representative reaches only their own customer. Lists other than the options take `limit`, and `from`, which is the last page's `next`. A refusal has an `error` code, such as `too_few_matches`, `uses_spare`, `no_longer_true` or `not_approved`, and a `message`. If publishing gets one of the first three, make a new preview and have it approved.
 
 - **A company** has an `id` that stays the same from one table to the next, such as its registration number. Its `industry` and `region` each list 1 to 6 true labels, narrowest first, worded as they should be printed.
 - **A draft's slots** are `{industry}`, `{region}`, `{size}` and `{result:NAME}`. Write `{{` or `}}` for a brace.
+- **A description is safe** if, along with all that's known, it fits the agreed number of companies and keeps the spare. It keeps the spare if it fits that many more, or rules out no company that still fits what's known. A spare leaves room for the table to change, and setting it ends no approval.
+- **The options** are the true, safe descriptions that use only the draft's slots and the fixed bands, which NOTES.md lists. One is left out if an earlier one is at least as narrow in industry, region and size.
+- **A choice** is sent as `{"description": {"industry": "finance", "region": "Norway", "size": {"min": 500, "max": 999}}}`. It needn't be among the options, may leave details out, and is for that preview alone. It's refused for the first of these: `bad_description` if a detail has no slot or the band isn't a fixed one, `not_true`, `too_few_matches` and `uses_spare`. The story's preview and approval then stay as they were.
 - **A result** has a `value`, and becomes a range with one significant digit, or with `digits` of them, up to 3. One that has no more digits than that is printed as it is.
 - **The limits** are 20,000 companies in 32 MiB of JSON, 10,000 customers, 500 stories for each, and 50,000 bytes and 100 results in a draft.
 
@@ -69,17 +74,20 @@ A representative reaches only their own customer. Lists take `limit`, and `from`
 
 These are proved for every route and every input, trusting the libraries for storage and sign-in:
 - At each release, the descriptions in all of that customer's stories, published or withdrawn, together fit at least the agreed number of rows in the table. So does any selection of them.
+- No release takes a customer's matches below its agreed number plus its spare, or lowers them if they're below that already.
 - A released description is true of the customer's row in that table.
 - A preview's words are its draft's prose, unchanged but for doubled braces, with each slot filled from the preview's description or from the result that the slot names.
 - Nothing is released in which a search finds the customer's present or former name, and no former name is forgotten. The search itself is only tested.
 - Only an editor publishes, and only the very preview that the customer's representative approved. A released story can then only be withdrawn, by an editor or that customer's representative.
-- Only a marketer changes the table, adds or renames a customer, or writes, revises, previews or deletes a draft. Only a marketer or the customer's representative ends an approval, and no story passes to another customer.
+- Only a marketer changes the table, adds or renames a customer, sets its spare, or writes, revises, previews or deletes a draft. Only a marketer or the customer's representative ends an approval, and no story passes to another customer.
 - Only a customer's representative changes its number, and only the admin gives out roles.
 
 Those are about each change as it's made, so they say nothing of a story that an earlier version released.
 
 These are proved of the functions that do the work:
-- The search finds a description unless what's already known fits too few companies. No other that's true and safe, and uses the draft's slots and the fixed size bands, fills more slots, or fills as many and fits fewer companies. Telling which slots a draft has, and listing the bands, are only tested.
+- The search finds a description that's true and safe, unless what's already known fits fewer than the agreed number. No other that's true and safe, and uses the draft's slots and the fixed size bands, fills more slots, or fills as many and fits fewer companies. Telling which slots a draft has, and listing the bands, are only tested.
+- A description passes the check on a choice just when it's true and safe, and uses only the draft's slots and the fixed bands. What's then proposed for the preview is exactly that description. Which refusal a choice gets is only tested.
+- Every option passes that check and has the right `matches`, and for each description that passes it, some option is at least as narrow in all three details. The order after the first option, how ties are settled, and that needless options are left out, are only tested, against a slow model.
 - A label is printed as it stands, and the words for a size are true of just the companies in its band. A draft can be filled unless it has a stray brace, an unknown slot or a slot for a missing result.
 - A result's range runs between the nearest numbers, below and above it, that have no more than the allowed digits. So it holds the value, gives it exactly only if it has no more digits than that, and is the same for every value strictly inside it. It has the value's sign, and one end is no more than twice the other. Printing the two ends is only tested, though for every range that there can be.
 - The check on a table refuses it just when two rows have the same id or the same name. Which spellings count as the same name is only tested.
