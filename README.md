@@ -87,7 +87,7 @@ Those are about each change as it's made, so they say nothing of a story that an
 These are proved of the functions that do the work:
 - The search finds a description that's true and safe, unless what's already known fits fewer than the agreed number. No other that's true and safe, and uses the draft's slots and the fixed size bands, fills more slots, or fills as many and fits fewer companies. Telling which slots a draft has, and listing the bands, are only tested.
 - A description passes the check on a choice just when it's true and safe, and uses only the draft's slots and the fixed bands. What's then proposed for the preview is exactly that description. Which refusal a choice gets is only tested.
-- Every option passes that check and has the right `matches`, and for each description that passes it, some option is at least as narrow in all three details. The order after the first option, how ties are settled, and that needless options are left out, are only tested, against a slow model.
+- Every option passes that check and has the right `matches`, and for each description that passes it, some option is at least as narrow in all three details. Which of two descriptions is narrower, the order after the first option, how ties are settled, and that needless options are left out, are only tested, against a slow model.
 - A label is printed as it stands, and the words for a size are true of just the companies in its band. A draft can be filled unless it has a stray brace, an unknown slot or a slot for a missing result.
 - A result's range runs between the nearest numbers, below and above it, that have no more than the allowed digits. So it holds the value, gives it exactly only if it has no more digits than that, and is the same for every value strictly inside it. It has the value's sign, and one end is no more than twice the other. Printing the two ends is only tested, though for every range that there can be.
 - The check on a table refuses it just when two rows have the same id or the same name. Which spellings count as the same name is only tested.
