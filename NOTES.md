@@ -1,7 +1,11 @@
 # Notes
 
 ## Open questions
-None. The owner has settled the earlier ones, which are under "Decided" below.
+The ticket on browsing lists a story under all of its customer's labels. That can clash with rules 1 and 4, so those were kept, and rule 12 says what's listed.
+- **Should a story come under a label that says more than its description?** Today it doesn't. If only one insurer is Norwegian, a story that says "insurance, the Nordics" would name its customer by coming under "Norway". Even where enough companies would be left, such a label is a detail that the representative never approved, and it would use up room that later pieces need. So a story with no slots comes under only the labels that the whole table shares. A broader label can say more too: if one of the insurers isn't also listed under "finance", then "insurance" alone doesn't come under it. To list more, the labels would have to be shown in the preview and approved with it.
+- **Should staff be shown the labels that count as known?** A label that a story came under is counted in later tables, as if the story had said it. So a table that drops or respells "finance" stops further releases about each customer whose story came under it, until the label is put back. A customer's `matches` shows that, but its `known` still lists only descriptions.
+
+The owner has settled the earlier ones, which are under "Decided" below.
 
 ## Rules that must always hold
 1. When a piece about us is released, everything released about us, read together, fits at least the agreed number of companies in the table.
@@ -15,6 +19,10 @@ None. The owner has settled the earlier ones, which are under "Decided" below.
 9. No release takes our matches below the agreed number plus our spare. If they're below that already, no release lowers them further. Only a marketer sets the spare.
 10. A preview has exactly the description that the marketer chose, or is refused.
 11. Every option is true and safe, and for every description that could be chosen, some option is at least as narrow in all three details.
+12. A story comes under just the labels that, in the table at its release, are shared by every company that its description fits. So the filters never tell those companies apart. One that was published before there were filters comes under just the labels in its description.
+13. The labels that a story came under count as released, for rules 1, 2 and 9.
+14. A filtered list is a part of the whole public list, in the same order, and its pages give each of its stories once.
+15. A new table changes no filtered list.
 
 ## Other rules
 - One server is one publisher. The admin is trusted: they can give any account any role, including their own. An account has one role at a time, and a customer may have several representatives, any of whom can approve.
@@ -32,6 +40,8 @@ None. The owner has settled the earlier ones, which are under "Decided" below.
 - A name isn't noticed if it's shortened, inflected, run together or written without its accents, or if it has no letters or digits. A piece stays up if the customer later takes a name that's in it.
 - Revising a draft or making a new preview ends its approval. A representative sees a story, with its draft, only while it has a preview.
 - An approval counts only while its giver represents the customer. The story still shows as approved, but publishing it is refused. Another piece's release doesn't end an approval, though it may leave too few matches.
+- A story's labels go by its own description, and not by those of the stories that it links to.
+- A `from` that came from a list with other filters gives the first page.
 - A withdrawn story can't be published again or deleted, and a customer can't be deleted.
 - A table is refused if two rows share an id or a name, or if a customer's present or former name is under another id. Ids are compared exactly. Names are compared ignoring case, Unicode form, invisible characters and the amount of space between words, but not punctuation. A new name under a customer's id renames it. A company whose id and name both change can't be recognized, and would start with nothing known.
 - While a customer is missing from the table, nothing about it is previewed or published.
