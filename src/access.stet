@@ -167,12 +167,19 @@ pub fn State.article(self, id: Str) -> Article? {
 }
 
 // Newest first.
-pub fn State.article_page(self, paging: Paging) -> store.Page<(Text, Article)> {
+pub fn State.article_page(self, filter: Filter, paging: Paging) -> store.Page<(Text, Article)> {
   claim every item in result.items { @article(item.0) == item.1 }
 
-  rows = @stories.all_by(it => it.published_at).reversed()
-  rows.page<(Text, Article)>(paging.from, paging.limit, (id, story) => (id, try story.article()))
+  if filter == Filter {} {
+    rows = @stories.all_by(it => it.published_at).reversed()
+    return rows.page(paging.from, paging.limit, article_entry)
+  }
+
+  rows = @stories.all_by(it => it.published_under).under(filter.key()).reversed()
+  rows.page(paging.from, paging.limit, article_entry)
 }
+
+fn article_entry(id: Text, story: Story) -> (Text, Article)? { (id, try story.article()) }
 
 // The ids of the other published stories about the same customer as this published one.
 pub fn State.linked_articles(self, id: Str) -> List<Text> {

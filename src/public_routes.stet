@@ -4,6 +4,7 @@ import error
 import json { Json }
 import server/http { Anyone, Request }
 import server/verbs { Verbs }
+import ./filters { Filter }
 import ./paging { Paging }
 import ./state { database, State }
 
@@ -16,11 +17,11 @@ pub data Headline is Json { id: Text, title: Text, published_at: Moment }
 pub data Headlines { stories: List<Headline>, next: Text? }
 pub Headlines is Json { writes_null = true }
 
-fn list(_: Anyone, request: Request, paging: Paging) -> Headlines {
-  database.read(request, state => headlines(state, paging))
+fn list(_: Anyone, request: Request, filter: Filter, paging: Paging) -> Headlines {
+  database.read(request, state => headlines(state, filter, paging))
 }
 
-pub fn headlines(state: State, paging: Paging) -> Headlines {
+pub fn headlines(state: State, filter: Filter, paging: Paging) -> Headlines {
   claim every headline in result.stories {
     state.article(headline.id) is some(article)
       and headline == Headline {
@@ -30,7 +31,7 @@ pub fn headlines(state: State, paging: Paging) -> Headlines {
       }
   }
 
-  page = state.article_page(paging)
+  page = state.article_page(filter, paging)
   stories = page.items.map(((id, article)) => {
     Headline { id, title: article.wording.title, published_at: article.published_at }
   })

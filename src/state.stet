@@ -10,6 +10,7 @@ import server/store
 import ./companies { Company, CompanyId }
 import ./customers { Customer }
 import ./descriptions { Description, count_matches }
+import ./filters { Filter }
 import ./paging { Paging }
 import ./stories { Approval, Article, Release, Story }
 
@@ -22,8 +23,9 @@ pub Role is Json
 
 pub data StoryIndexes {
   customer: store.Index<Text>,
-  published_about: store.Index<Text>,  // This and the next have only the stories that readers see.
+  published_about: store.Index<Text>,  // This and the rest have only the stories that readers see.
   published_at: store.Index<Moment>,
+  published_under: store.Index<(Text, Text, Moment)>,  // by a filter's key, and then by time
 }
 
 pub StoryIndexes is store.Indexes<Text, Story> {
@@ -32,6 +34,10 @@ pub StoryIndexes is store.Indexes<Text, Story> {
     if story.stage is :published(release) {
       @published_about.add(story.customer)
       @published_at.add(release.at)
+      for filter in release.listing().filters() {
+        (industry, region) = filter.key()
+        @published_under.add((industry, region, release.at))
+      }
     }
   }
 }

@@ -1,6 +1,7 @@
 // A story, and the stages that it goes through.
 import ./descriptions { Description }
 import ./drafts { Draft, Wording }
+import ./filters { Listing }
 
 // The words that would be published. Each preview has a new id, so that whoever acts on one can
 // name the very words that they read.
@@ -17,6 +18,8 @@ pub data Release {
   minimum: Int,
   spare: Int = 0,
 }
+
+pub fn Release.listing(self) -> Listing { Listing.of([@approval.preview.description]) }
 
 pub type Stage =
   | draft
