@@ -166,20 +166,18 @@ pub fn State.article(self, id: Str) -> Article? {
   (try @stories.get(id)).article()
 }
 
-// Newest first.
-pub fn State.article_page(self, filter: Filter, paging: Paging) -> store.Page<(Text, Article)> {
-  claim every item in result.items { @article(item.0) == item.1 }
+// Newest first. A page has no bodies, so that it's never large enough to be cut short.
+pub fn State.headline_page(self, filter: Filter, paging: Paging) -> store.Page<Headline> {
+  claim every item in result.items { @stories.get(item.id)?.headline(item.id) == item }
 
   if filter == Filter {} {
     rows = @stories.all_by(it => it.published_at).reversed()
-    return rows.page(paging.from, paging.limit, article_entry)
+    return rows.page<Headline>(paging.from, paging.limit, (id, story) => story.headline(id))
   }
 
   rows = @stories.all_by(it => it.published_under).under(filter.key()).reversed()
-  rows.page(paging.from, paging.limit, article_entry)
+  rows.page<Headline>(paging.from, paging.limit, (id, story) => story.headline(id))
 }
-
-fn article_entry(id: Text, story: Story) -> (Text, Article)? { (id, try story.article()) }
 
 // The ids of the other published stories about the same customer as this published one.
 pub fn State.linked_articles(self, id: Str) -> List<Text> {

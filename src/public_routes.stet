@@ -7,13 +7,13 @@ import server/verbs { Verbs }
 import ./filters { Filter }
 import ./paging { Paging }
 import ./state { database, State }
+import ./stories { Headline }
 
 pub fn add_routes(edit router: http.Router<Text>) {
   router.read("GET /published", list)
   router.read("GET /published/:id", show)
 }
 
-pub data Headline is Json { id: Text, title: Text, published_at: Moment }
 pub data Headlines { stories: List<Headline>, next: Text? }
 pub Headlines is Json { writes_null = true }
 
@@ -31,12 +31,8 @@ pub fn headlines(state: State, filter: Filter, paging: Paging) -> Headlines {
       }
   }
 
-  page = state.article_page(filter, paging)
-  stories = page.items.map(((id, article)) => {
-    Headline { id, title: article.wording.title, published_at: article.published_at }
-  })
-
-  Headlines { stories, next: page.next }
+  page = state.headline_page(filter, paging)
+  Headlines { stories: page.items, next: page.next }
 }
 
 pub data ArticleView { id: Text, title: Text, body: Text, published_at: Moment, linked: List<Text> }

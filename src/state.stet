@@ -12,7 +12,7 @@ import ./customers { Customer }
 import ./descriptions { Description, count_matches }
 import ./filters { Filter }
 import ./paging { Paging }
-import ./stories { Approval, Article, Release, Story }
+import ./stories { Approval, Article, Headline, Release, Story }
 
 // The admin's level in server/members. It's apart from `Role`, and only lets them hand roles out.
 pub const admin_level = 1

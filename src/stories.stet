@@ -1,4 +1,5 @@
 // A story, and the stages that it goes through.
+import json { Json }
 import ./descriptions { Description }
 import ./drafts { Draft, Wording }
 import ./filters { Listing }
@@ -62,4 +63,13 @@ pub data Article { wording: Wording, published_at: Moment }
 pub fn Story.article(self) -> Article? {
   :published(release) = @stage else return none
   Article { wording: release.approval.preview.wording, published_at: release.at }
+}
+
+// A story's entry in the public list.
+pub data Headline { id: Text, title: Text, published_at: Moment }
+pub Headline is Json
+
+pub fn Story.headline(self, id: Str) -> Headline? {
+  :published(release) = @stage else return none
+  Headline { id, title: release.approval.preview.wording.title, published_at: release.at }
 }

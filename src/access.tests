@@ -1,0 +1,26 @@
+// Tests of the public list that put stories straight into a State.
+import ./drafts { Draft, Wording }
+import ./public_routes { headlines }
+import ./stories { Preview }
+
+// A release as it's stored, which was made `second` seconds into 1970.
+fn release_at(second: Int, take description: Description, take wording: Wording) -> Release {
+  approval = Approval { preview: Preview { id: "p", description, wording }, by: "rita" }
+  Release { approval, by: "ed", at: Moment.from_seconds(second), matches: 2, minimum: 2 }
+}
+
+fn published(take release: Release) -> Story {
+  draft = Draft { title: "A story", body: `{industry}, {region}` }
+  Story { customer: "fjord", draft, stage: :published(release) }
+}
+
+test "a page is full however long its stories are" {
+  wording = Wording { title: "t".repeat(3_000), body: "b".repeat(500_000) }
+  var state = State {}
+  for i in 0..201 {
+    state.add_story("{i}", published(release_at(i, Description { region: "Norway" }, wording)))
+  }
+
+  page = headlines(state, each(Filter { region: "Norway" }, Filter {}), Paging { limit: 200 })
+  expect page.stories.size == 200 and page.next is not none
+}
