@@ -19,7 +19,7 @@ spec fn Subject.may_choose(self, description: Description, wanted: Wanted) -> Bo
 
 // What's already known fits fewer than the agreed number.
 spec fn Subject.is_exposed(self) -> Bool {
-  crowd(@companies.value, @customer.known) < @customer.minimum
+  crowd(@companies.value, @customer.all_known()) < @customer.minimum
 }
 
 // Fails with the first reason why a marketer can't choose `description`.
@@ -51,7 +51,7 @@ pub fn Subject.pick(self, wanted: Wanted) -> Description {
   }
 
   minimum = @customer.safe_minimum(@companies.value)
-  best_description(@companies.value, @customer.known, minimum, @row, wanted)
+  best_description(@companies.value, @customer.all_known(), minimum, @row, wanted)
     else fail too_few_matches()
 }
 
@@ -61,7 +61,7 @@ pub fn Subject.options(self, wanted: Wanted) -> List<Candidate> {
   claim if succeeds {
     every option in result {
       @may_choose(option.description, wanted)
-        and option.matches == crowd(@companies.value, @customer.known + [option.description])
+        and option.matches == crowd(@companies.value, @customer.all_known() + [option.description])
     }
   }
 
@@ -74,7 +74,7 @@ pub fn Subject.options(self, wanted: Wanted) -> List<Candidate> {
   }
 
   minimum = @customer.safe_minimum(@companies.value)
-  options = best_candidates(@companies.value, @customer.known, minimum, @row, wanted)
+  options = best_candidates(@companies.value, @customer.all_known(), minimum, @row, wanted)
   if options.is_empty() { fail too_few_matches() }
   options
 }

@@ -309,9 +309,8 @@ fn true_places(row: Company, wanted: Wanted) -> List<Places> {
 
 // The companies that fit `said` and all that's known.
 fn Subject.left_by(self, said: Description) -> Int {
-  @companies.value.count(
-    row => is_true_of(said, row) and @customer.known.all(piece => is_true_of(piece, row))
-  )
+  pieces = [said] + @customer.known + @customer.implied
+  @companies.value.count(row => pieces.all(piece => is_true_of(piece, row)))
 }
 
 fn Subject.seems_safe(self, said: Description) -> Bool {
@@ -347,9 +346,14 @@ test "the options, the pick and each choice agree with the model, over a series 
   more_rows: List<Sketch>,
   caution: Small,
   turns: [Turn; 3],
+  was_listed: Bool,
 ) {
   rows = first_rows.map(it => it.company()) + more_rows.map(it => it.company())
-  customer = Customer { name: "any", minimum: 2 + caution }
+  var customer = Customer { name: "any", minimum: 2 + caution }
+  if was_listed {
+    customer.implied.push(Description { region: rows[0].region.last() })
+  }
+
   var subject = Subject { customer, row: rows[0], companies: Frozen.of(rows) }
   for Turn { spare, wanted, taken } in turns {
     subject.customer.spare = spare

@@ -17,7 +17,8 @@ pub fn add_routes(edit router: http.Router<Text>) {
   router.write("PUT /customers/:company/spare", set_spare)
 }
 
-// `matches` is how many companies in today's table fit all that's `known`.
+// `matches` is how many companies in today's table fit all that's `known`, and the labels that its
+// stories came under.
 data CustomerView {
   id: Text,
   name: Text,
@@ -30,8 +31,9 @@ data CustomerView {
 CustomerView is Json
 
 fn view(state: State, viewer: Viewer, id: Str) -> CustomerView {
-  Customer { name, minimum, spare, known, .. } = state.customer(viewer, id)
-  matches = state.matches(viewer, known)
+  customer = state.customer(viewer, id)
+  Customer { name, minimum, spare, known, .. } = customer
+  matches = state.matches(viewer, customer.all_known())
   CustomerView { id, name, minimum_matches: minimum, spare, known, matches }
 }
 

@@ -12,10 +12,15 @@ pub type Spare = Int where 0 <= it <= max_companies
 pub data Customer {
   name: Name,
   former_names: List<Name> = [],
-  minimum: Minimum,               // the agreed number of companies that its details have to match
-  known: List<Description> = [],  // what every piece that was ever released has said, once each
-  spare: Spare = 0,               // how many companies beyond `minimum` a release has to leave
+  minimum: Minimum,                 // the agreed number of companies that its details have to match
+  known: List<Description> = [],    // what every piece that was ever released has said, once each
+  spare: Spare = 0,                 // how many companies beyond `minimum` a release has to leave
+  implied: List<Description> = [],  // the labels that those pieces came under, once each
 }
+
+// A label that went without saying in one table may rule companies out in a later one, so it's
+// counted along with what the pieces said.
+pub fn Customer.all_known(self) -> List<Description> { @known + @implied }
 
 pub fn Customer.names(self) -> List<Name> {
   claim every name: Name {
@@ -67,53 +72,61 @@ pub fn names_customer() -> error.Error {
 // Along with all that's known, it fits the agreed number plus the spare, or rules out no company
 // that still fits what's known.
 pub spec fn Customer.keeps_spare(self, companies: [Company], description: Description) -> Bool {
-  crowd(companies, @known + [description]) >= @minimum + @spare or every company in companies {
-    if (every piece in @known { piece.fits(company) }) { description.fits(company) }
-  }
+  crowd(companies, @all_known() + [description]) >= @minimum + @spare
+    or every company in companies {
+      if (every piece in @all_known() { piece.fits(company) }) { description.fits(company) }
+    }
 }
 
 pub spec fn Customer.is_safe(self, companies: [Company], description: Description) -> Bool {
-  crowd(companies, @known + [description]) >= @minimum and @keeps_spare(companies, description)
+  crowd(companies, @all_known() + [description]) >= @minimum
+    and @keeps_spare(companies, description)
 }
 
 // The fewest companies that a safe description fits, along with all that's known.
 pub fn Customer.safe_minimum(self, companies: [Company]) -> Int {
   claim every description: Description {
-    @is_safe(companies, description) == (crowd(companies, @known + [description]) >= result)
+    @is_safe(companies, description) == (crowd(companies, @all_known() + [description]) >= result)
   }
 
-  count_matches(companies, @known).clamp(@minimum, @minimum + @spare)
+  count_matches(companies, @all_known()).clamp(@minimum, @minimum + @spare)
 }
 
 // Fails unless `description` is safe. Returns how many companies fit it and all that's known.
 pub fn Customer.check_safe(self, companies: [Company], description: Description) -> Int {
   claim succeeds == @is_safe(companies, description)
-  claim if succeeds { result == crowd(companies, @known + [description]) }
+  claim if succeeds { result == crowd(companies, @all_known() + [description]) }
 
-  matches = count_matches(companies, @known + [description])
+  matches = count_matches(companies, @all_known() + [description])
   if matches < @minimum { fail too_few_matches() }
-  if matches < @minimum + @spare and matches < count_matches(companies, @known) {
+  if matches < @minimum + @spare and matches < count_matches(companies, @all_known()) {
     fail uses_spare()
   }
 
   matches
 }
 
-// Adds `description` to what's known, and returns how many companies all of that then matches. The
-// table, the agreed number, the spare and what's known may each have changed since the preview.
+// The labels that a piece comes under, and how many companies fit all that's known once it's out.
+pub data Disclosure { implied: List<Description>, matches: Int }
+
+// Adds `description` and the labels that it implies to what's known. The table, the agreed number,
+// the spare and what's known may each have changed since the preview.
 pub fn Customer.disclose(
   edit self,
   companies: [Company],
   id: Str,
   description: Description,
-) -> Int {
-  claim if succeeds { result == crowd(companies, @known) and result >= @minimum }
+) -> Disclosure {
+  claim if succeeds {
+    result.matches == crowd(companies, @all_known()) and result.matches >= @minimum
+  }
+
   claim if succeeds {
     companies.any(company => company.id == id and description.fits(company))
   }
 
   claim if succeeds {
-    result >= min(@minimum + @spare, crowd(companies, old @known))
+    result.matches >= min(@minimum + @spare, crowd(companies, (old self).all_known()))
   }
 
   claim if succeeds { @known.has(description) }
@@ -131,6 +144,8 @@ pub fn Customer.disclose(
   }
 
   matches = @check_safe(companies, description)
+  implied = description.implied(companies)
   @known.push_unique(description)
-  matches
+  for label in implied { @implied.push_unique(label) }
+  Disclosure { implied, matches }
 }

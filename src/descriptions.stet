@@ -121,6 +121,26 @@ pub proof fn reading_less_is_no_worse(
   claim crowd(companies, seen) >= crowd(companies, pieces)
 }
 
+// ## Labels that go without saying
+
+// It gives an industry or a region, and nothing else.
+pub spec fn Description.is_one_label(self) -> Bool {
+  @size is none and (@industry is none) != (@region is none)
+}
+
+// The labels that are shared by every company that this fits, each as a description of its own.
+// They tell a reader who has the table nothing more, whichever of those companies is meant.
+pub fn Description.implied(self, companies: [Company]) -> List<Description> {
+  first = companies.first_where(company => @fits(company)) else return []
+  var shared = first.industry.map(industry => Description { industry })
+    + first.region.map(region => Description { region })
+  for company in companies {
+    if @fits(company) { shared.retain(label => label.fits(company)) }
+  }
+
+  shared
+}
+
 // ## Wording
 
 // A label is printed as the table has it, so its words fit just the companies that were counted.

@@ -3,7 +3,7 @@ import error
 import json { Json }
 import server/http { Request, Response, SignedIn }
 import server/verbs { Verbs }
-import ./customers { names_customer }
+import ./customers { Disclosure, names_customer }
 import ./state { database }
 import ./stories { Approval, Preview, Release }
 import ./story_routes { view }
@@ -61,7 +61,8 @@ fn publish(caller: SignedIn<Text>, request: Request, id: Str, seen: Seen) -> Res
     if approval.preview.wording.mentions(customer.names()) { fail names_customer() }
 
     rows = state.company_table(viewer)
-    matches = customer.disclose(rows.value, story.customer, approval.preview.description)
+    Disclosure { implied, matches } =
+      customer.disclose(rows.value, story.customer, approval.preview.description)
     story.stage = :published(Release {
       approval,
       by: tx.user_id,
@@ -69,6 +70,7 @@ fn publish(caller: SignedIn<Text>, request: Request, id: Str, seen: Seen) -> Res
       matches,
       minimum: customer.minimum,
       spare: customer.spare,
+      implied,
     })
 
     state.put_customer(story.customer, customer)

@@ -145,6 +145,30 @@ test "a withdrawn piece still counts as known" {
   })
 }
 
+test "a label that a piece implied is counted in a later table, even after its withdrawal" {
+  with_server(() => {
+    office = open_office()
+    rita = office.add_customer("fjord", 3)
+    (first, second) = (office.approved(rita, `{industry}`), office.approved(rita, `{industry}`))
+    expect first.publish(office.editor).text_at("preview.body") == "insurance"
+    if each(false, true) { expect first.withdraw(rita).status() == 200 }
+    kill()
+    start([])
+
+    // There are still three insurers, but Olive is no longer in Europe.
+    moved = table_json(market()).replace(`"Spain","Southern Europe","Europe"`, `"Peru"`)
+    expect office.marketer.put("/companies", moved).status() == 200
+    expect rita.get("/customers/fjord").int_at("matches") == 2
+    expect rita.get(second.path).int_at("preview.matches") == 2
+    expect second.publish(office.editor).text_at("error") == "too_few_matches"
+    expect office.marketer.get("{second.path}/options").text_at("error") == "too_few_matches"
+    expect office.marketer.post("{second.path}/preview", "").text_at("error") == "too_few_matches"
+
+    expect office.marketer.put("/companies", table_json(market())).status() == 200
+    expect second.publish(office.editor).int_at("preview.matches") == 3
+  })
+}
+
 test "a representative sees what's known, and how many companies a preview would leave" {
   with_server(() => {
     office = open_office()

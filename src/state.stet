@@ -142,7 +142,8 @@ pub State is saved_state.Stored {
       (id, release) = new_release(was, now) else return true
       customer = customers.get(id) else return false
       customer.known.has(release.approval.preview.description)
-        and count_matches(after.companies().value, customer.known) >= customer.minimum
+        and release.implied.all(label => customer.implied.has(label))
+        and count_matches(after.companies().value, customer.all_known()) >= customer.minimum
     })
 
     kept_release_is_anonymous =
@@ -153,9 +154,9 @@ pub State is saved_state.Stored {
       (id, _) = new_release(was, now) else return true
       earlier = before.customers.get(id) else return false
       later = customers.get(id) else return false
-      matches = count_matches(after.companies().value, later.known)
+      matches = count_matches(after.companies().value, later.all_known())
       matches >= earlier.minimum + earlier.spare
-        or matches >= count_matches(before.companies().value, earlier.known)
+        or matches >= count_matches(before.companies().value, earlier.all_known())
     })
 
     kept_release_keeps_spare = tx.keeps_rule("no release uses the spare", release_keeps_spare)
@@ -171,6 +172,17 @@ pub State is saved_state.Stored {
       tx.keeps_rule("a released description is true of the customer", release_is_true)
     proved require kept_release_is_true
 
+    labels_are_implied = stories.all_changes(before.stories, (_, was, now) => {
+      (_, release) = new_release(was, now) else return true
+      release.implied == release.approval.preview.description.implied(after.companies().value)
+    })
+
+    kept_labels_are_implied = tx.keeps_rule(
+      "a release has just the labels that its description implies",
+      labels_are_implied,
+    )
+    proved require kept_labels_are_implied
+
     release_is_nameless = stories.all_changes(before.stories, (_, was, now) => {
       (id, release) = new_release(was, now) else return true
       customer = customers.get(id) else return false
@@ -185,6 +197,7 @@ pub State is saved_state.Stored {
       earlier = was else return true
       later = now else return false
       earlier.known.all(description => later.known.has(description))
+        and earlier.implied.all(label => later.implied.has(label))
         and (later.name == earlier.name or later.former_names.has(earlier.name))
         and earlier.former_names.all(name => later.former_names.has(name))
     })
@@ -277,14 +290,15 @@ pub State is saved_state.Stored {
   }
 }
 
-// The rules check a release against its customer's `known`. This says that the list leaves out no
-// story that was ever published.
+// The rules check a release against its customer's `known` and `implied`. This says that those
+// lists leave out no story that was ever published.
 spec fn State.remembers_releases(self) -> Bool {
   every id: Text {
     if @stories.row(id) is some(story)
         and story.stage is :published(release) | :withdrawn(release) {
       @customers.row(story.customer) is some(customer)
         and customer.known.has(release.approval.preview.description)
+        and every label in release.implied { customer.implied.has(label) }
     }
   }
 }

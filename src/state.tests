@@ -145,13 +145,19 @@ fn release_of(take preview: Preview) -> Release {
     at: Moment.epoch(),
     matches: 3,
     minimum: 3,
+    implied: preview.description.implied(market()),
   }
 }
 
-// Publishes with no checks, and leaves `known` as all that's known about the customer.
+// Publishes with no checks, and saves `customer` with the release's labels.
+fn force_release_about(edit state: State, customer: Customer, release: Release) {
+  set_stage(edit state, :published(release))
+  state.put_customer("fjord", Customer { ..customer, implied: release.implied })
+}
+
+// The same, leaving `known` as all that pieces have said about the customer.
 fn force_release(edit state: State, take preview: Preview, take known: List<Description>) {
-  set_stage(edit state, :published(release_of(preview)))
-  state.put_customer("fjord", Customer { ..fjord, known })
+  force_release_about(edit state, Customer { ..fjord, known }, release_of(preview))
 }
 
 fn publish_norwegian(edit state: State) {
@@ -182,6 +188,37 @@ test "a release is true, is recorded as known, and leaves a large enough crowd" 
   ])) == "a released description is true of the customer"
 }
 
+test "a release's labels are recorded as known, counted, and never forgotten" {
+  (ready, rule) =
+    (with_story(approved(norwegian)), "at a release, all that's known fits enough companies")
+  said = Customer { ..fjord, known: [norwegian.description] }
+  overstated = release_of(norwegian).implied + [Description { industry: "insurance" }]
+  for implied in [List<Description>(), overstated] {
+    refused = refusal(ready, "ed", state => {
+      publish_norwegian(edit state)
+      state.put_customer("fjord", Customer { ..said, implied })
+    })
+
+    expect refused == rule
+  }
+
+  var released = staffed()
+  publish_norwegian(edit released)
+  expect refusal(released, "rita", state => state.put_customer("fjord", said))
+    == "what's known about a customer is never forgotten"
+}
+
+test "a release has just the labels that its description implies" {
+  european = preview_of(Description { region: "Europe" })
+  implied = each<List<Description>>([], [european.description, norwegian.description])
+  refused = refusal(with_story(approved(european)), "ed", state => {
+    customer = Customer { ..fjord, known: [european.description] }
+    force_release_about(edit state, customer, Release { ..release_of(european), implied })
+  })
+
+  expect refused == "a release has just the labels that its description implies"
+}
+
 test "no release uses the spare, or lowers matches that are already short of it" {
   (nordic, european) = (Description { region: "the Nordics" }, Description { region: "Europe" })
 
@@ -197,8 +234,11 @@ test "no release uses the spare, or lowers matches that are already short of it"
   var ready = with_story(approved(preview))
   ready.put_customer("fjord", customer)
   refused = refusal(ready, "ed", state => {
-    set_stage(edit state, :published(release_of(preview)))
-    state.put_customer("fjord", Customer { ..customer, known: [known, released] })
+    force_release_about(
+      edit state,
+      Customer { ..customer, known: [known, released] },
+      release_of(preview),
+    )
   })
 
   if is_allowed { expect refused is none } else { expect refused == "no release uses the spare" }
@@ -210,8 +250,11 @@ test "a release doesn't have a present or a former name of the customer in it" {
   var ready = with_story(approved(norwegian))
   ready.put_customer("fjord", named)
   refused = refusal(ready, "ed", state => {
-    set_stage(edit state, :published(release_of(norwegian)))
-    state.put_customer("fjord", Customer { ..named, known: [norwegian.description] })
+    force_release_about(
+      edit state,
+      Customer { ..named, known: [norwegian.description] },
+      release_of(norwegian),
+    )
   })
 
   expect refused == "a release doesn't have the customer's name in it"

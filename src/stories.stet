@@ -10,7 +10,8 @@ pub data Preview { id: Text, description: Description, wording: Wording }
 
 pub data Approval { preview: Preview, by: Text }
 
-// `matches`, `minimum` and `spare` are as they stood at the release.
+// `matches`, `minimum` and `spare` are as they stood at the release, and so are the labels that its
+// description `implied`. A release from before there were filters has none of those.
 pub data Release {
   approval: Approval,
   by: Text,
@@ -18,6 +19,7 @@ pub data Release {
   matches: Int,
   minimum: Int,
   spare: Int = 0,
+  implied: List<Description> = [],
 }
 
 pub fn Release.listing(self) -> Listing { Listing.of([@approval.preview.description]) }

@@ -54,7 +54,7 @@ fn preview_view(state: State, viewer: Viewer, story: Story) -> PreviewView? {
   (matches, minimum_matches, spare) = match story.release() {
     some(release) => (release.matches, release.minimum, release.spare)
     none => (
-      state.matches(viewer, customer.known + [description]),
+      state.matches(viewer, customer.all_known() + [description]),
       Int(customer.minimum),
       Int(customer.spare),
     )
