@@ -1,6 +1,7 @@
 // Tests of the public list that put stories straight into a State.
 import ./drafts { Draft, Wording }
 import ./public_routes { headlines }
+import ./samples { nordic_finance }
 import ./stories { Preview }
 
 // A release as it's stored, which was made `second` seconds into 1970.
@@ -23,4 +24,25 @@ test "a page is full however long its stories are" {
 
   page = headlines(state, each(Filter { region: "Norway" }, Filter {}), Paging { limit: 200 })
   expect page.stories.size == 200 and page.next is not none
+}
+
+fn titles(state: State, filter: Filter) -> List<Text> {
+  headlines(state, filter, Paging {}).stories.map(headline => headline.title)
+}
+
+// Such a release is read with the default for `implied`, as these have.
+test "a story from before there were filters comes under just the labels in its description" {
+  var state = State {}
+  state.put_table(Frozen.of(nordic_finance()))
+  for at, (title, industry, region) in [
+    ("A", "insurance", "Norway"),
+    ("C", "banking", "Sweden"),
+    ("E", "banking", "Norway"),
+  ] {
+    release = release_at(at, Description { industry, region }, Wording { title, body: "Words" })
+    state.add_story(title, published(release))
+  }
+
+  expect titles(state, Filter { industry: "banking" }) == ["E", "C"]
+  expect titles(state, Filter { industry: "finance" }).is_empty()
 }

@@ -1,7 +1,9 @@
 import json
-import server/scenarios { Reply, TestClient, anonymous, wait }
+import tasks
+import server/scenarios { Reply, TestClient, anonymous, kill, start, wait }
 import ./companies { Company }
-import ./samples { company }
+import ./descriptions { Description }
+import ./samples { company, market }
 import ./scenes { Office, Piece, open_office, table_json, with_server }
 
 with scenarios
@@ -12,11 +14,11 @@ fn firm(id: Str, industry: Str, country: Str) -> Company {
 
 fn six_firms() -> List<Company> {
   [
-    firm("north", "insurance", "Norway"),
+    firm("a", "insurance", "Norway"),
     firm("b", "insurance", "Norway"),
-    firm("krona", "banking", "Sweden"),
+    firm("c", "banking", "Sweden"),
     firm("d", "banking", "Sweden"),
-    firm("troll", "banking", "Norway"),
+    firm("e", "banking", "Norway"),
     firm("f", "banking", "Norway"),
   ]
 }
@@ -50,10 +52,10 @@ data Library { office: Office, insurer: TestClient, story_e: Piece }
 fn open_library() -> Library {
   office = open_office()
   office.supply(six_firms())
-  insurer = office.add_customer("north", 2)
+  insurer = office.add_customer("a", 2)
   _ = office.release(insurer, "A")
-  _ = office.release(office.add_customer("krona", 2), "C")
-  story_e = office.release(office.add_customer("troll", 2), "E")
+  _ = office.release(office.add_customer("c", 2), "C")
+  story_e = office.release(office.add_customer("e", 2), "E")
   Library { office, insurer, story_e }
 }
 
@@ -81,6 +83,16 @@ test "a filter gives the stories that come under it, newest first, and two give 
     expect listed("industry=banking&region=Norway") == "E"
     expect listed("industry=insurance&region=Sweden") == ""
     expect browse("industry=insurance").json_at("stories.0") == browse("").json_at("stories.2")
+  })
+}
+
+test "a story comes under its customer's broader labels too" {
+  with_server(() => {
+    _ = open_library()
+    expect listed("industry=finance") == "E C A"
+    expect listed("region=the%20Nordics") == "E C A"
+    expect listed("industry=finance&region=the+Nordics") == "E C A"
+    expect listed("industry=finance&region=Sweden") == "C"
   })
 }
 
@@ -128,5 +140,100 @@ test "a story that's withdrawn, or isn't published yet, comes under no filter" {
     _ = office.ready(insurer, "A2")
     expect listed("region=Norway") == "A"
     expect listed("industry=banking") == "C"
+  })
+}
+
+fn pension_funds() -> List<Company> {
+  funds = six_firms()[..2].map(row => Company { ..row, industry: ["pensions", "savings"] })
+  funds + six_firms()[3..]
+}
+
+test "a new table moves no story, even if it leaves the customer out, and nor does a restart" {
+  with_server(() => {
+    open_library().office.supply(pension_funds())
+    if each(false, true) {
+      kill()
+      start([])
+    }
+
+    expect listed("industry=insurance") == "A"
+    expect listed("industry=finance") == "E C A"
+    expect listed("industry=pensions") == "" and listed("industry=savings") == ""
+  })
+}
+
+test "a story's labels are from the table at its publication, even as a new one arrives" {
+  with_server(() => {
+    office = open_office()
+    office.supply(six_firms())
+    piece = office.ready(office.add_customer("a", 2), "A", `{region}`)
+
+    // One Norwegian bank has closed, so the new table leaves three matches and not four.
+    table = table_json(six_firms()[..5]).replace("finance", "money")
+    replies = simulate(only: [], () => tasks.map_index(2, i => {
+      if i == 0 { piece.publish(office.editor) } else { office.marketer.put("/companies", table) }
+    }))
+
+    expect replies[1].status() == 200
+    expect (
+      replies[0].int_at("preview.matches"),
+      listed("industry=finance"),
+      listed("industry=money"),
+    ) is (4, "A", "") | (3, "", "A")
+  })
+}
+
+// ## Labels that would say more than the story does
+
+test "a story isn't listed under a label that its description was broadened to hide" {
+  with_server(() => {
+    office = open_office()
+    _ = office.release(office.add_customer("fjord", 3), "F")
+    expect listed("industry=insurance&region=Europe") == "F"
+    expect listed("industry=financial+services") == "F"
+    expect listed("region=Norway") == "" and listed("region=the+Nordics") == ""
+  })
+}
+
+test "a detail that's left unsaid is listed only as far as it goes without saying" {
+  with_server(() => {
+    Library { office, insurer, .. } = open_library()
+    _ = office.release(insurer, "None", "No slots")
+    _ = office.release(insurer, "Region", `{region}`)
+    _ = office.release(insurer, "Industry", `{industry}`)
+
+    // Every insurer is Norwegian, but not every Norwegian firm is an insurer.
+    expect listed("industry=insurance") == "Industry A"
+    expect listed("region=Norway") == "Industry Region E A"
+    expect listed("industry=finance&region=the+Nordics") == "Industry Region None E C A"
+  })
+}
+
+test "a story isn't listed more narrowly than the marketer chose" {
+  with_server(() => {
+    office = open_office()
+    office.supply(six_firms())
+    (rita, path) = (office.add_customer("a", 2), office.draft("a", both_slots))
+    shown = office.choose(path, Description { industry: "finance", region: "Norway" })
+    piece = Piece {
+      path,
+      preview: json.object().put("preview", shown.text_at("preview.id")).finish(),
+    }
+
+    expect piece.approve(rita).status() == 200 and piece.publish(office.editor).status() == 200
+    expect listed("industry=finance&region=Norway") == "A story"
+    expect listed("industry=insurance") == ""
+    expect rita.get("/customers/a").int_at("matches") == 4
+  })
+}
+
+test "a broader label isn't listed if it would tell the customer from the other matches" {
+  with_server(() => {
+    office = open_office()
+    mutual = Company { ..six_firms()[1], industry: ["insurance", "mutuals"] }
+    office.supply([six_firms()[0], mutual] + six_firms()[2..])
+    _ = office.release(office.add_customer(each("a", "b"), 2), "A")
+    expect listed("industry=insurance&region=the+Nordics") == "A"
+    expect listed("industry=finance") == "" and listed("industry=mutuals") == ""
   })
 }

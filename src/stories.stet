@@ -22,7 +22,7 @@ pub data Release {
   implied: List<Description> = [],
 }
 
-pub fn Release.listing(self) -> Listing { Listing.of([@approval.preview.description]) }
+pub fn Release.listing(self) -> Listing { Listing.of([@approval.preview.description] + @implied) }
 
 pub type Stage =
   | draft
