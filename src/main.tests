@@ -5,7 +5,7 @@ import server/request_search
 import server/scenarios { Reply, TestClient, anonymous, day, wait }
 import ./companies { Company }
 import ./descriptions { Band, Description }
-import ./samples { banking, company, market, norway }
+import ./samples { banking, company, market, market_filters, norway }
 import ./scenes {
   Office, Piece, appoint, draft_json, log_in, open_office, representative_role, role_path, sign_up,
   table_json, three_slots, with_server,
@@ -27,6 +27,12 @@ fn could_be(words: Str, company: Company) -> Bool {
 
 fn number(word: Str) -> Int { word.to_int() else panic("it isn't a number") }
 
+// The labels that a reader finds the story under, by trying each one in the table.
+fn labels_found(id: Str) -> List<Text> {
+  paths = market_filters().filter(path => anonymous().get(path).contains(id))
+  paths.map(path => path.cut('=').1?.replace("%20", " ") else panic("it has a filter"))
+}
+
 test "a reader who remembers every piece is left with enough companies, the customer among them" {
   (minimum, first) = (each(2..=5), each(0..3))
   with_server(() => {
@@ -41,6 +47,7 @@ test "a reader who remembers every piece is left with enough companies, the cust
         suspects.retain(company => could_be(words, company))
       }
 
+      for label in labels_found(id) { suspects.retain(company => could_be(label, company)) }
       expect suspects.size >= minimum and suspects.any(company => company.id == "fjord")
       expect suspects.size == rita.get("/customers/fjord").int_at("matches")
       expect piece.withdraw(rita).status() == 200

@@ -2,7 +2,7 @@
 // outsider something different. That covers representatives' routes, cursors and refusals too.
 import server/scenarios { Reply, TestClient, anonymous }
 import server/two_worlds
-import ./samples { market, shipping }
+import ./samples { market, market_filters, shipping }
 import ./scenes { Office, draft_json, open_office, role_path, sign_up, table_json, with_server }
 
 with scenarios
@@ -84,6 +84,7 @@ test "outsiders can't tell the customer's name, or more of its row than was publ
     )
 
     try_changing(outsiders, path_of(office.release(rita, office.draft("fjord", every_slot))))
+    worlds.also_get(market_filters())
   })
 }
 
@@ -100,7 +101,7 @@ test "outsiders can't tell which of two customers a story is about" {
     )
 
     try_changing(outsiders, path_of(story))
-    worlds.also_get(["/published?limit=1"])
+    worlds.also_get(market_filters() + ["/published?limit=1", "/published?region=Europe&limit=1"])
   })
 }
 
@@ -133,6 +134,6 @@ test "outsiders who missed a story can't tell that it was withdrawn" {
     try_changing(outsiders, path_of(story))
     rita_role = role_path(rita)
     for outsider in outsiders { _ = outsider.delete(rita_role) }
-    worlds.also_get(["/published?limit=2"])
+    worlds.also_get(market_filters() + ["/published?limit=2"])
   })
 }

@@ -26,6 +26,12 @@ pub fn market() -> List<Company> {
   ]
 }
 
+// A path for each filter that names one of the market's labels.
+pub fn market_filters() -> List<Text> {
+  (insurance + banking + shipping).map(label => "/published?industry={label.percent_encode()}")
+    + (norway + sweden + spain).map(label => "/published?region={label.percent_encode()}")
+}
+
 // Any two of insurance, Norway and 500 to 999 staff fit three companies, but only Fjord has all.
 pub fn nordic_finance() -> List<Company> {
   [
