@@ -20,7 +20,13 @@ pub data Customer {
 
 // A label that went without saying in one table may rule companies out in a later one, so it's
 // counted along with what the pieces said.
-pub fn Customer.all_known(self) -> List<Description> { @known + @implied }
+pub fn Customer.all_known(self) -> List<Description> {
+  claim every piece: Description {
+    result.has(piece) == (@known.has(piece) or @implied.has(piece))
+  }
+
+  @known + @implied
+}
 
 pub fn Customer.names(self) -> List<Name> {
   claim every name: Name {
@@ -118,7 +124,7 @@ pub fn Customer.disclose(
   description: Description,
 ) -> Disclosure {
   claim if succeeds {
-    result.matches == crowd(companies, @all_known()) and result.matches >= @minimum
+    result.matches == crowd(companies, @known + @implied) and result.matches >= @minimum
   }
 
   claim if succeeds {
@@ -131,6 +137,16 @@ pub fn Customer.disclose(
 
   claim if succeeds { @known.has(description) }
   claim every earlier in old @known { @known.has(earlier) }
+  claim if succeeds {
+    every label in result.implied { @implied.has(label) }
+  }
+
+  claim every earlier in old @implied { @implied.has(earlier) }
+
+  // The labels cost no matches.
+  claim if succeeds {
+    result.matches == crowd(companies, (old self).all_known() + [description])
+  }
 
   // A piece that's true and safe is never refused.
   claim if companies.first_where(company => company.id == id) is some(own)
@@ -146,6 +162,19 @@ pub fn Customer.disclose(
   matches = @check_safe(companies, description)
   implied = description.implied(companies)
   @known.push_unique(description)
-  for label in implied { @implied.push_unique(label) }
+  add_missing(edit @implied, implied)
+  prove every company in companies {
+    (every piece in @known + @implied { piece.fits(company) })
+      == (every piece in (old self).all_known() + [description] { piece.fits(company) })
+  }
+
   Disclosure { implied, matches }
+}
+
+fn add_missing(edit labels: List<Description>, more: [Description]) {
+  claim every label: Description {
+    labels.has(label) == ((old labels).has(label) or more.has(label))
+  }
+
+  for label in more { labels.push_unique(label) }
 }

@@ -131,6 +131,25 @@ pub spec fn Description.is_one_label(self) -> Bool {
 // The labels that are shared by every company that this fits, each as a description of its own.
 // They tell a reader who has the table nothing more, whichever of those companies is meant.
 pub fn Description.implied(self, companies: [Company]) -> List<Description> {
+  // None of them rules out a company that this fits.
+  claim every label in result {
+    label.is_one_label() and every company in companies {
+      if @fits(company) { label.fits(company) }
+    }
+  }
+
+  // And no such label is left out.
+  claim if companies.any(company => @fits(company)) {
+    every label: Description {
+      if label.is_one_label()
+          and (every company in companies {
+            if @fits(company) { label.fits(company) }
+          }) {
+        result.has(label)
+      }
+    }
+  }
+
   first = companies.first_where(company => @fits(company)) else return []
   var shared = first.industry.map(industry => Description { industry })
     + first.region.map(region => Description { region })

@@ -14,6 +14,11 @@ pub fn Filter.key(self) -> (Text, Text) { (@industry else "", @region else "") }
 pub data Listing { industries: List<Label> = [], regions: List<Label> = [] }
 
 pub fn Listing.of(pieces: [Description]) -> Listing {
+  claim every label: Label {
+    result.industries.has(label) == pieces.any(piece => piece.industry == label)
+      and result.regions.has(label) == pieces.any(piece => piece.region == label)
+  }
+
   var listing = Listing {}
   for piece in pieces {
     if piece.industry is some(label) { listing.industries.push_unique(label) }
@@ -23,13 +28,18 @@ pub fn Listing.of(pieces: [Description]) -> Listing {
   listing
 }
 
+pub spec fn Listing.comes_under(self, filter: Filter) -> Bool {
+  (if filter.industry is some(label) { @industries.has(label) })
+    and (if filter.region is some(label) { @regions.has(label) })
+}
+
 // Every filter that names a label and lets the story through.
 pub fn Listing.filters(self) -> List<Filter> {
-  var filters = @regions.map(region => Filter { region })
-  for industry in @industries {
-    filters.push(Filter { industry })
-    for region in @regions { filters.push(Filter { industry, region }) }
+  claim every filter: Filter {
+    result.has(filter) == (filter != Filter {} and @comes_under(filter))
   }
 
-  filters
+  @industries.map(industry => Filter { industry })
+    + @regions.map(region => Filter { region })
+    + @industries.flat_map(industry => @regions.map(region => Filter { industry, region }))
 }

@@ -30,6 +30,17 @@ pub data StoryIndexes {
 
 pub StoryIndexes is store.Indexes<Text, Story> {
   fn add_keys(edit self, _id: Text, story: Story) {
+    // The proofs about these two indexes can't see past the loop without this.
+    claim every key: Text {
+      @customer.has(key) == ((old @customer).has(key) or key == story.customer)
+    }
+
+    claim every key: Text {
+      @published_about.has(key)
+        == ((old @published_about).has(key)
+          or (story.stage is :published(_) and key == story.customer))
+    }
+
     @customer.add(story.customer)
     if story.stage is :published(release) {
       @published_about.add(story.customer)
