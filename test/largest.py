@@ -10,6 +10,7 @@ import json
 import os
 import subprocess
 import time
+import urllib.parse
 
 COMPANIES, CUSTOMERS, STORIES = 20_000, 10_000, 500
 RUNGS = [1, 10, 50, 100, 250, 500, 1_000, 2_500, 5_000, 10_000, 25_000, 50_000, 100_000]
@@ -80,6 +81,18 @@ def expected_options(rows, minimum):
             options.append({"description": description, "matches": matches})
         earlier.append((i, r, low, high))
     return options
+
+
+def browse(**filters):
+    """The ids on all of a list's pages, of which only the last may be short."""
+    ids, cursor = [], ""
+    while cursor is not None:
+        query = urllib.parse.urlencode(filters | {"limit": 200, "from": cursor})
+        page = call(None, "GET", "/published?{}", at=query)
+        cursor = page["next"]
+        assert len(page["stories"]) == 200 or cursor is None
+        ids += [story["id"] for story in page["stories"]]
+    return ids
 
 
 def exercise():
@@ -153,6 +166,14 @@ try:
     server = start()
     article = call(None, "GET", "/published/{}", at=story["id"])
     assert article["body"] == story["preview"]["body"] and len(article["linked"]) == STORIES - 1
+
+    # Every story comes under every pair of labels, though few companies now have them all.
+    whole = browse()
+    assert len(set(whole)) == STORIES and whole[0] == story["id"]
+    for industry, region in itertools.product(INDUSTRIES, REGIONS):
+        assert browse(industry=industry, region=region) == whole
+    assert browse(industry=INDUSTRIES[5]) == browse(region=REGIONS[5]) == whole
+    assert browse(industry=REGIONS[0]) == []
 finally:
     server.kill()
     server.wait()
