@@ -9,7 +9,7 @@ A marketer supplies a table of comparable companies and drafts a story with slot
     stet build
     ADMIN_NAME=admin ADMIN_PASSWORD='a long password' tmp/main
 
-It listens on 127.0.0.1:8080 and keeps its data in data/. HOST, PORT and DATA change those. Data from before there were spares still opens, but going back to that version takes a backup. This takes one story all the way, with curl and jq:
+It listens on 127.0.0.1:8080 and keeps its data in data/. HOST, PORT and DATA change those. Data from before there were spares or filters still opens, but going back to such a version takes a backup. This takes one story all the way, with curl and jq:
 
 ```sh
 api() { curl -s -X "$2" "127.0.0.1:8080$3" -H "Authorization: Bearer $1" ${4:+--json "$4"}; }
@@ -35,7 +35,7 @@ api $edda POST /stories/$story/publication "$seen"
 curl -s 127.0.0.1:8080/published/$story | jq -r .body
 ```
 
-The last line prints "A firm in insurance, based in the Nordics with 500 to 999 staff, cut its costs by 40 to 50%." A later piece can't say "Norway", even if this one is withdrawn, since only one insurer is Norwegian.
+The last line prints "A firm in insurance, based in the Nordics with 500 to 999 staff, cut its costs by 40 to 50%." A later piece can't say "Norway", even if this one is withdrawn, since only one insurer is Norwegian. For the same reason, readers find this one under `/published?industry=finance&region=the%20Nordics`, but not under `region=Norway`.
 
 ## Routes
 
@@ -57,7 +57,7 @@ The last line prints "A firm in insurance, based in the Nordics with 500 to 999 
 | `POST` or `DELETE /stories/:id/approval` | representative | Approves the `preview` with the given id, or takes that back |
 | `POST /stories/:id/publication` | editor | Publishes the `preview` with the given id |
 | `DELETE /stories/:id/publication` | editor, representative | Withdraws the story |
-| `GET /published`, `GET /published/:id` | anyone | Lists published stories, or shows one and those `linked` to it |
+| `GET /published`, `GET /published/:id` | anyone | Lists published stories, by `industry` and `region` if those are sent, or shows one and those `linked` to it |
 | `GET /healthz` | anyone | Says that the server is up |
 
 A representative reaches only their own customer. Lists other than the options take `limit`, and `from`, which is the last page's `next`. A refusal has an `error` code, such as `too_few_matches`, `uses_spare`, `no_longer_true` or `not_approved`, and a `message`. If publishing gets one of the first three, make a new preview and have it approved.
@@ -67,15 +67,18 @@ A representative reaches only their own customer. Lists other than the options t
 - **A description is safe** if, along with all that's known, it fits the agreed number of companies and keeps the spare. It keeps the spare if it fits that many more, or rules out no company that still fits what's known. A spare leaves room for the table to change, and setting it ends no approval.
 - **The options** are the true, safe descriptions that use only the draft's slots and the fixed bands, which NOTES.md lists. One is left out if an earlier one is at least as narrow in industry, region and size.
 - **A choice** is sent as `{"description": {"industry": "finance", "region": "Norway", "size": {"min": 500, "max": 999}}}`. It needn't be among the options, may leave details out, and is for that preview alone. It's refused for the first of these: `bad_description` if a detail has no slot or the band isn't a fixed one, `not_true`, `too_few_matches` and `uses_spare`. The story's preview and approval then stay as they were.
+- **A story comes under** each industry and region that's shared by every company that its description fits, in the table when it's published. That's the labels in the description and, as a rule, the broader ones, but never one that would narrow down who it's about. From then on they count as known about the customer, so they're in its `matches`, though not in its list of `known` descriptions. A story from before there were filters comes under just the labels in its description.
+- **A filter** is compared exactly, under its own heading. With both, a story has to come under both. One that's sent twice, or that no table could hold as a label, gets 400. Send the same filters for each page.
 - **A result** has a `value`, and becomes a range with one significant digit, or with `digits` of them, up to 3. One that has no more digits than that is printed as it is.
 - **The limits** are 20,000 companies in 32 MiB of JSON, 10,000 customers, 500 stories for each, and 50,000 bytes and 100 results in a draft.
 
 ## What's proved, and what isn't
 
 These are proved for every route and every input, trusting the libraries for storage and sign-in:
-- At each release, the descriptions in all of that customer's stories, published or withdrawn, together fit at least the agreed number of rows in the table. So does any selection of them.
+- At each release, the descriptions in all of that customer's stories, published or withdrawn, and the labels that were saved with them, together fit at least the agreed number of rows in the table. So does any selection of them.
 - No release takes a customer's matches below its agreed number plus its spare, or lowers them if they're below that already.
 - A released description is true of the customer's row in that table.
+- The labels that are saved with a release are just those that are shared by every company in that table that its description fits.
 - A preview's words are its draft's prose, unchanged but for doubled braces, with each slot filled from the preview's description or from the result that the slot names.
 - Nothing is released in which a search finds the customer's present or former name, and no former name is forgotten. The search itself is only tested.
 - Only an editor publishes, and only the very preview that the customer's representative approved. A released story can then only be withdrawn, by an editor or that customer's representative.
@@ -91,7 +94,7 @@ These are proved of the functions that do the work:
 - A label is printed as it stands, and the words for a size are true of just the companies in its band. A draft can be filled unless it has a stray brace, an unknown slot or a slot for a missing result.
 - A result's range runs between the nearest numbers, below and above it, that have no more than the allowed digits. So it holds the value, gives it exactly only if it has no more digits than that, and is the same for every value strictly inside it. It has the value's sign, and one end is no more than twice the other. Printing the two ends is only tested, though for every range that there can be.
 - The check on a table refuses it just when two rows have the same id or the same name. Which spellings count as the same name is only tested.
-- A story's public page exists just while it's published, has its approved words, and links to exactly the other published stories about that customer. Each entry in the public list is a published story, with its approved title. Neither reply changes if a customer's record or the table does.
+- A story's public page exists just while it's published, has its approved words, and links to exactly the other published stories about that customer. Each entry in the public list, with any filter, is a published story, with its approved title. Neither reply changes if a customer's record or the table does, so a new table changes no filtered list.
 - Looking up or listing customers or stories for a representative gives only their own customer's, and never a story that's still a draft.
 
 Those proofs stop at the functions. That each handler calls the right one, with the right caller, and sends what it returns, is only tested.
@@ -101,6 +104,7 @@ It's checked on every change that the table has each id once, and that the limit
 The rest is only tested. That includes:
 - That no reply to a reader, or to another customer's representative, gives away a result's later digits, the customer's name, more of its row than was published, which company a story is about, that a company is a customer, or a story that's waiting or withdrawn. Each is tried on one or two examples, and timing isn't compared.
 - That the public list is complete and in order, and who may read the table.
+- That a filter gives just the stories that have its labels, in the whole list's order, once each and in full pages. That's tested against a slow model.
 - That an approval lapses as soon as its giver deletes their account, and that the numbers shown beside a preview are the right ones.
 - That a valid request is accepted, that a customer follows its name in the table, and surviving crashes.
 
