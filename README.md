@@ -75,37 +75,39 @@ A representative reaches only their own customer. Lists other than the options t
 ## What's proved, and what isn't
 
 These are proved for every route and every input, trusting the libraries for storage and sign-in:
-- At each release, the descriptions in all of that customer's stories, published or withdrawn, and the labels that were saved with them, together fit at least the agreed number of rows in the table. So does any selection of them.
+- At each release, everything released about that customer, read together, fits at least the agreed number of rows in the table as it is then. That covers the descriptions in its stories, published or withdrawn, and the labels that were saved with them. Reading only some of them leaves no fewer rows.
 - No release takes a customer's matches below its agreed number plus its spare, or lowers them if they're below that already.
 - A released description is true of the customer's row in that table.
 - The labels that are saved with a release are just those that are shared by every company in that table that its description fits.
 - A preview's words are its draft's prose, unchanged but for doubled braces, with each slot filled from the preview's description or from the result that the slot names.
-- Nothing is released in which a search finds the customer's present or former name, and no former name is forgotten. The search itself is only tested.
+- Nothing is released in which the name check finds the customer's present or former name, and no former name is forgotten. What the check finds is only tested, and it misses some spellings, such as "Banco Sol S.A." for "Banco Sol SA".
 - Only an editor publishes, and only the very preview that the customer's representative approved. A released story can then only be withdrawn, by an editor or that customer's representative.
-- Only a marketer changes the table, adds or renames a customer, sets its spare, or writes, revises, previews or deletes a draft. Only a marketer or the customer's representative ends an approval, and no story passes to another customer.
-- Only a customer's representative changes its number, and only the admin gives out roles.
+- Only a marketer changes the table, adds or renames a customer, sets its spare, or writes, revises, previews or deletes a draft. No story passes to another customer.
+- Only a marketer or the customer's representative ends an approval. It also stops counting while its giver doesn't have that role.
+- A marketer enters a customer's first agreed number, and then only its representative changes it.
+- Only the admin gives out roles. They can take any role themselves, so the rules on who may do what trust the admin.
 
 Those are about each change as it's made, so they say nothing of a story that an earlier version released.
 
-These are proved of the functions that do the work:
-- The search finds a description that's true and safe, unless what's already known fits fewer than the agreed number. No other that's true and safe, and uses the draft's slots and the fixed size bands, fills more slots, or fills as many and fits fewer companies. Telling which slots a draft has, and listing the bands, are only tested.
-- A description passes the check on a choice just when it's true and safe, and uses only the draft's slots and the fixed bands. What's then proposed for the preview is exactly that description. Which refusal a choice gets is only tested.
-- Every option passes that check and has the right `matches`, and for each description that passes it, some option is at least as narrow in all three details. Which of two descriptions is narrower, the order after the first option, how ties are settled, and that needless options are left out, are only tested, against a slow model.
+The next ones are proved of the functions that do the work. That each route calls the right function, with the right caller and data, and sends what it returns, is only tested.
+- The service picks a true, safe description, unless what's already known fits fewer than the agreed number. The pick fills as many slots as any that a marketer could choose. Of those that fill as many, it fits the fewest companies when read alone. How a tie is settled is only tested.
+- A marketer's choice passes its check just when it's true and safe, and uses only the draft's slots and the fixed size bands. Exactly that description is then proposed for the preview. Telling which slots a draft has, listing the bands, and which refusal a choice gets, are only tested.
+- Every option could be chosen, and has the right `matches`. For each description that could be chosen, some option is at least as narrow in all three details. Which of two is narrower, the options' order, and that needless ones are left out, are only tested.
 - A label is printed as it stands, and the words for a size are true of just the companies in its band. A draft can be filled unless it has a stray brace, an unknown slot or a slot for a missing result.
-- A result's range runs between the nearest numbers, below and above it, that have no more than the allowed digits. So it holds the value, gives it exactly only if it has no more digits than that, and is the same for every value strictly inside it. It has the value's sign, and one end is no more than twice the other. Printing the two ends is only tested, though for every range that there can be.
-- The check on a table refuses it just when two rows have the same id or the same name. Which spellings count as the same name is only tested.
-- A story's public page exists just while it's published, has its approved words, and links to exactly the other published stories about that customer. Each entry in the public list, with any filter, is a published story, with its approved title. Neither reply changes if a customer's record or the table does, so a new table changes no filtered list.
-- Looking up or listing customers or stories for a representative gives only their own customer's, and never a story that's still a draft.
-
-Those proofs stop at the functions. That each handler calls the right one, with the right caller, and sends what it returns, is only tested.
+- A result becomes the range between the nearest numbers, below and above it, that have no more than the allowed digits. So the range holds the value, and doesn't show where in it the value is. It's exact only if the value has no digits to hide. Both ends have the value's sign, and neither is more than twice the other. Printing them is only tested, though for every range that there can be.
+- The check for repeated rows refuses a table just when two rows have the same id or the same name. Which spellings count as the same name is only tested.
+- A story's public page exists just while it's published, has its approved words, and links to exactly the other published stories about that customer. Each entry in the public list, with any filter, is a published story, with its approved title.
+- A change to the table or to a customer's record changes no story's public page and no public list, with or without a filter.
+- A representative who looks up or lists customers or stories gets only their own customer's, and never a story that's still a draft.
 
 It's checked on every change that the table has each id once, and that the limits on customers and stories are kept.
 
 The rest is only tested. That includes:
 - That no reply to a reader, or to another customer's representative, gives away a result's later digits, the customer's name, more of its row than was published, which company a story is about, that a company is a customer, or a story that's waiting or withdrawn. Each is tried on one or two examples, and timing isn't compared.
 - That the public list is complete and in order, and who may read the table.
-- That a filter gives just the stories that have its labels, in the whole list's order, once each and in full pages. That's tested against a slow model.
+- That a filter gives just the stories that have its labels, in the whole list's order, once each and in full pages.
+- That a customer takes the name that a new table gives it, and that a table is refused if it has that customer's name under another id. The proofs know a customer only by its id, so one whose id and name both change starts with nothing known.
 - That an approval lapses as soon as its giver deletes their account, and that the numbers shown beside a preview are the right ones.
-- That a valid request is accepted, that a customer follows its name in the table, and surviving crashes.
+- That a valid request is accepted, and that the data survives a crash.
 
-Nothing checks that the table is honest, or what the prose gives away, such as an exact figure that's typed into it. NOTES.md has the open questions.
+Enough matching rows don't prove that nobody can work out who a customer is. A reader may narrow them down by comparing two tables, by seeing which stories aren't linked, or by knowing how the service picks. Nothing checks that the table is honest, or what the prose gives away, such as an exact figure that's typed into it. NOTES.md has the open questions and the limits that the owner has accepted, and REVIEWS.md has the known bugs.
