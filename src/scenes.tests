@@ -1,10 +1,10 @@
 // Helpers for the tests that run the real server on a simulated network, disk and clock.
 import json
 import server/scenarios { Reply, TestClient, anonymous, as_user }
-import ./companies { Company }
+import ./companies { Company, Labels, Name }
 import ./descriptions { Description }
 import ./main
-import ./samples { market, nordic_finance }
+import ./samples { company, market, nordic_finance }
 
 pub fn with_server(scene: fn()) {
   scenarios.run(main.main, settings: ["ADMIN_NAME=admin", "ADMIN_PASSWORD=admin password"], scene)
@@ -58,6 +58,20 @@ pub fn open_nordic_office() -> (Office, TestClient) {
   office = open_office()
   expect office.marketer.put("/companies", table_json(nordic_finance())).status() == 200
   rita = office.add_customer("fjord", 3)
+  (office, rita)
+}
+
+// An office whose table has just Fjord, under this name, and a company that's like it. Fjord has
+// agreed to 2, and this returns its representative too.
+pub fn open_twin_office(
+  name: Name,
+  industry: Labels = ["insurance"],
+  region: Labels = ["Nordic"],
+) -> (Office, TestClient) {
+  (office, twin) = (open_office(), company("twin", industry, region, 100))
+  table = table_json([Company { ..twin, id: "fjord", name }, twin])
+  expect office.marketer.put("/companies", table).status() == 200
+  rita = office.add_customer("fjord", 2)
   (office, rita)
 }
 

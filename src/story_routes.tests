@@ -1,8 +1,10 @@
 import tasks
 import server/scenarios
+import ./companies { Name }
 import ./samples { market }
 import ./scenes {
-  draft_json, open_nordic_office, open_office, table_json, three_slots, with_server,
+  draft_json, open_nordic_office, open_office, open_twin_office, table_json, three_slots,
+  with_server,
 }
 
 with scenarios
@@ -113,6 +115,46 @@ test "there's no preview in which a reader can see the customer's name, however 
     _ = office.add_customer("fjord", 2)
     story = office.draft("fjord", body)
     expect office.marketer.post("{story}/preview", "").text_at("error") == "names_customer"
+  })
+}
+
+fn expect_refused(name: Name, body: Str) {
+  with_server(() => {
+    (office, _) = open_twin_office(name)
+    reply = office.marketer.post("{office.draft("fjord", body)}/preview", "")
+    expect reply.status() == 409 and reply.text_at("error") == "names_customer"
+  })
+}
+
+test "there's no preview with the customer's name in it, however that's punctuated" {
+  (name, body) = each<(Name, Text)>(
+    ("Banco Sol SA", "Banco Sol S.A. cut its costs."),
+    ("Banco Sol SA", "Banco-Sol S.A.'s costs fell."),
+    ("Banco Sol S.A.", "Banco Sol SA cut its costs."),
+    ("KLP", "K.L.P. cut its costs."),
+    ("Kings Marine", "King's Marine cut its costs."),
+    ("Cooperative Trust", "Co-operative Trust cut its costs."),
+    ("Fjord Mutual A/S", "Fjord Mutual AS cut its costs."),
+    ("O₂ Life", "O2 Life™"),
+    ("O'Brien Life", "O\u{2bc}Brien Life"),
+    ("Elm Life", "El\u{ad}m\u{200b}Life"),
+    ("Shell", "She'll be pleased."),
+  )
+
+  expect_refused(name, body)
+}
+
+test "a story is published if the name's letters are only inside a word, or spread over several" {
+  (name, body) = each<(Name, Text)>(
+    ("Elm", "Helmets were issued."),
+    ("INA", "Costs fell in a year."),
+    ("3M", "It saved 13M kroner."),
+    ("TCL", "TCLX的成本下降了。"),
+  )
+
+  with_server(() => {
+    (office, rita) = open_twin_office(name)
+    expect office.approved(rita, body).publish(office.editor).text_at("preview.body") == body
   })
 }
 
