@@ -21,6 +21,30 @@ test "no sign beside a name hides it" {
   }
 }
 
+// Modifier letters such as 々 and ー are among a Japanese, Thai or other such word's own letters.
+fn is_droppable(c: Char) -> Bool {
+  is_own_letter = unicode.is_letter(c)
+    and (c is 'ー' | 'ｰ' | 'ﾞ' | 'ﾟ'
+      or unicode.script(c) is :han | :hiragana | :katakana | :thai | :lao | :khmer | :myanmar)
+  unicode.is_default_ignorable(c) or (is_sign(c) and not c.is_space() and not is_own_letter)
+}
+
+test "every sign can be read as nothing in one place, and as a space in another" {
+  for c in chars_where(is_droppable) {
+    expect has_name("El{c}m{c}Life", ["Elm Life"]) and has_name("Elm Life", ["El{c}m{c}Life"])
+  }
+}
+
+expect not has_name("ソニック", ["ソニー"]) and not has_name("ビール", ["ビル"])
+
+test "a sign may come between the parts of one letter" {
+  expect has_name("A\u{ad}\u{30a}s\u{200b}Life", ["Ås Life"])
+  expect has_name("Ås Life", ["A\u{ad}\u{30a}s\u{200b}Life"])
+  expect has_name("\u{1109}\u{200b}\u{1161}\u{11ab}천", ["산천"])
+  expect has_name("ﾔﾏｶ\u{200b}ﾞﾜ", ["ヤマガワ"])
+  expect has_name("Elm\u{200b}\u{301}", ["Elm"])
+}
+
 test "no invisible character hides a name, whether it's inside a word or in place of a space" {
   for c in chars_where(unicode.is_default_ignorable) {
     expect has_name("Fj{c}ord Mutual", ["Fjord Mutual"])
@@ -112,5 +136,60 @@ test "a word with one more letter, digit or vowel sign inside it isn't the name"
     // Unicode defines a few isolated Arabic forms as a space with a mark on it.
     if unicode.nfkc("{c}").starts_with(" ") { continue }
     expect not has_name("ट{c}ट", ["टट", "ट ट"])
+  }
+}
+
+// ## A slow model, which tries every reading and calls none of the code that it checks
+
+// A character, and each way to read it. A sign that stands for letters may be read as those too.
+data Glyph { written: Text, readings: List<Text> }
+
+const letters: List<Glyph> = [
+  Glyph { written: "t", readings: ["t"] },
+  Glyph { written: "M", readings: ["m"] },
+]
+
+const separators: List<Glyph> = [
+  Glyph { written: " ", readings: [" "] },
+  Glyph { written: "\n", readings: [" "] },
+  Glyph { written: ".", readings: ["", " "] },
+  Glyph { written: "&", readings: ["", " "] },
+  Glyph { written: "\u{2bc}", readings: ["", " "] },
+  Glyph { written: "\u{200b}", readings: ["", " "] },
+  Glyph { written: "™", readings: ["", " ", "tm", " tm", "tm ", " tm "] },
+]
+
+fn written(glyphs: [Glyph]) -> Text { glyphs.map(glyph => glyph.written).join("") }
+
+// The words of each reading, with one space around each.
+fn all_readings(glyphs: [Glyph]) -> List<Text> {
+  var found: List<Text> = [" "]
+  for glyph in glyphs + [separators[0]] {
+    longer = found.flat_map(start => glyph.readings.map(end => (start + end).replace("  ", " ")))
+    found = Set.of(longer).keys()
+  }
+
+  found
+}
+
+fn model_has_name(text: [Glyph], name: [Glyph]) -> Bool {
+  readings = all_readings(text)
+  all_readings(name).any(words => readings.any(reading => reading.contains(words)))
+}
+
+fn any_glyphs(max_count: Int) -> List<Glyph> {
+  List.filled_by(Sim.below(max_count + 1), _ => sim.one_of(sim.one_of([letters, separators])))
+}
+
+type NameCount = Int where 0 <= it <= 3
+
+test "a name is found just when some reading of the text has some reading of it" (
+  count: NameCount,
+) {
+  names = List.filled_by(count, _ => any_glyphs(2) + [sim.one_of(letters)] + any_glyphs(2))
+  for _ in 0..20 {
+    text = any_glyphs(8)
+    expect has_name(written(text), names.map(name => written(name)))
+      == names.any(name => model_has_name(text, name))
   }
 }
