@@ -12,7 +12,7 @@ The owner has settled the earlier ones, which are under "Decided" below.
 2. Withdrawing a piece never makes the service forget what it said.
 3. Every description and every rounded result in a piece is true of the original.
 4. Nothing is published about us unless our own representative approved those very words, and only an editor publishes them.
-5. Readers see only published pieces, and never a draft, our name in a piece about us, or more of a result than rule 7 allows. Another customer's representative sees no more of us than they do.
+5. Readers see only published pieces, and never a draft, our name in a piece about us, however it's punctuated, or more of a result than rule 7 allows. Another customer's representative sees no more of us than they do.
 6. Nobody but our own representative changes the number that we agreed.
 7. A result's slot shows no more significant digits than the draft allows, which is at most three. A result that has no more than that is shown exactly, as 7 is, or 437 with three digits. Any other becomes the range between the nearest two numbers that do, and readers can't tell where in that range it is.
 8. Only an editor or our own representative withdraws a piece about us. Only a marketer adds or renames a customer, or writes, revises, previews or deletes a draft. An approval is ended only by a marketer or our own representative, and a story never passes to another customer.
@@ -36,7 +36,8 @@ The owner has settled the earlier ones, which are under "Decided" below.
 - A `description` of null leaves the pick to the service, and `{}` chooses to disclose nothing. A body that's malformed gets an ordinary 400, without the code `bad_description`. That covers an unknown field, a band with no `min`, and a label that no table could hold.
 - A slot that can't be filled safely, or that the marketer's choice leaves out, reads "an undisclosed industry", "an undisclosed region" or "an undisclosed number of staff".
 - A result has up to four decimal places, and is at most a trillion either side of 0. Results' names, and results that have no slot, aren't published.
-- A story is neither previewed nor published if it has the customer's whole name, present or former, as separate words. That includes words that come from a slot. Case, punctuation, invisible characters and signs such as ™ make no difference. In Chinese, Japanese, Korean, Thai, Lao, Khmer and Burmese, the name counts wherever it appears, even inside a longer word.
+- A story is neither previewed nor published if it has the customer's whole name, present or former, as whole words. That includes words that come from a slot. In Chinese, Japanese, Korean, Thai, Lao, Khmer and Burmese, the name counts wherever it appears, even inside a longer word.
+- A sign is any character but a space, an ordinary letter or digit, or an accent or vowel mark. So the raised and lowered ones are signs, and "O₂" is also found as "O", but the Japanese ー and 々 are letters. A name that has nothing but signs is found only as the letters that they stand for.
 - A name isn't noticed if it's shortened, inflected, run together or written without its accents, or if it has no letters or digits. A piece stays up if the customer later takes a name that's in it.
 - Revising a draft or making a new preview ends its approval. A representative sees a story, with its draft, only while it has a preview.
 - An approval counts only while its giver represents the customer. The story still shows as approved, but publishing it is refused. Another piece's release doesn't end an approval, though it may leave too few matches.

@@ -1,78 +1,103 @@
 // How companies' names are compared with each other, and looked for in a story.
+part name_search
+
+import bitset { BitSet }
 import unicode
 
 // Two names are the same if they differ only in case, Unicode form, invisible characters or the
 // amount of space between their words.
 pub fn name_key(name: Str) -> Text { unicode.words(folded(visible(name))).join(" ") }
 
-// Whether `text` has one of `names` as whole words, whatever their case and punctuation.
-//
-// Some characters can be read in two ways. An invisible one may be inside a word or between two,
-// and a raised or lowered one may be a footnote's mark or part of a name such as "O₂".
+// Whether `text` has one of `names` as whole words, whatever their case. Each sign in either of
+// them may be read as nothing, as a space, or as the letters that it stands for, such as the 2 in
+// "O₂".
 pub fn has_name(text: Str, names: [Text]) -> Bool {
-  has_words(text, names)
-    or has_words(with_signs_apart(text), names.map(name => with_signs_apart(name)))
+  var search = Search(names.flat_map(name => forms(name)))
+  forms(text).any(tokens => search.finds_name(tokens))
 }
 
-fn has_words(text: Str, phrases: [Text]) -> Bool {
-  searched = spaced_words(text)
-  phrases
-    .map(phrase => spaced_words(phrase))
-    .any(words => words != " " and searched.contains(words))
-}
+// A digit counts as a letter here. A gap may be read as nothing or as a space, and so may a sign.
+type Token = letter(Char) | space | gap | sign(Char)
 
-// Leaves out what's invisible, and keeps a sign from becoming part of the word beside it, as "™"
-// would once it's folded to "tm".
-fn with_signs_apart(text: Str) -> Text {
-  var seen = ""
-  for c in visible(text).chars {
-    if unicode.is_punctuation_or_symbol(c) {
-      seen.push(' ')
-    } else if unicode.category(c) is :modifier_letter | :letter_number | :other_number {
-      seen.add(" {c} ")
-    } else {
-      seen.push_char(c)
-    }
+// An accent that follows a sign belongs to the letter before, if the sign is read as nothing. They
+// have to be joined before they're folded, so such a text has a second form.
+fn forms(text: Str) -> List<List<Token>> {
+  var joined = "", signs_from = 0
+  for c in text.chars {
+    if joins_previous(c) and not is_sign(c) { joined.truncate(signs_from) }
+    joined.push_char(c)
+    if not is_sign(c) { signs_from = joined.size }
   }
 
-  seen
+  if joined == text { [tokens_of(text)] } else { [tokens_of(text), tokens_of(joined)] }
 }
 
-// The folded words of `text`, with one space around each.
-fn spaced_words(text: Str) -> Text {
-  var words = " "
-  for c in folded(text).chars {
+// They begin and end with a space. Signs are picked out first, since folding turns some of them
+// into letters.
+fn tokens_of(text: Str) -> List<Token> {
+  var tokens: List<Token> = [:space], word_from = 0
+  for (at, c) in unicode.char_indices(text) {
+    if not c.is_space() and not is_sign(c) { continue }
+    add_letters(edit tokens, text[word_from..at])
+    tokens.push(if c.is_space() { :space } else { :sign(c) })
+    word_from = at + c.utf8_size()
+  }
+
+  add_letters(edit tokens, text[word_from..])
+  tokens.push(:space)
+  tokens
+}
+
+fn add_letters(edit tokens: List<Token>, word: Str) {
+  for c in folded(word).chars {
     if not is_part_of_word(c) {
-      end_word(edit words)
-    } else if needs_no_space(c) {
-      end_word(edit words)
-      words.push_char(c)
-      end_word(edit words)
-    } else {
-      words.push_char(c)
+      tokens.push(if is_sign(c) { :gap } else { :space })
+      continue
     }
+
+    if tokens.last() is some(:letter(previous)) and may_part(previous, c) { tokens.push(:gap) }
+    tokens.push(:letter(c))
   }
-
-  end_word(edit words)
-  words
 }
 
-fn end_word(edit words: Text) {
-  if not words.ends_with(" ") { words.push(' ') }
+// What a sign stands for, such as "tm" for "™".
+fn spelled_out(sign: Char) -> List<Token> {
+  var tokens = List<Token>()
+  if not unicode.is_default_ignorable(sign) { add_letters(edit tokens, "{sign}") }
+  tokens
 }
+
+// Punctuation, symbols, what's invisible, and raised or otherwise special letters and numbers.
+fn is_sign(c: Char) -> Bool {
+  if unicode.is_default_ignorable(c) { return true }
+  if unicode.category(c) is :modifier_letter { return not needs_no_space(c) }
+  not (unicode.is_letter(c) or unicode.is_digit(c) or is_mark(c) or c.is_space())
+}
+
+// Whether a word may end between two letters that have nothing between them.
+fn may_part(first: Char, second: Char) -> Bool { needs_no_space(first) or needs_no_space(second) }
 
 // Many scripts write vowels as marks. A mark that belongs to no script doesn't count, since "´" is
 // folded to one, and is often typed for a quote.
 fn is_part_of_word(c: Char) -> Bool {
   unicode.is_letter(c)
     or unicode.is_digit(c)
-    or (unicode.category(c) is :nonspacing_mark | :spacing_mark
-      and unicode.script(c) is not :inherited | :common)
+    or (is_mark(c) and unicode.script(c) is not :inherited | :common)
 }
 
-// In these scripts a name runs straight into the words around it, so each letter counts as a word.
+fn is_mark(c: Char) -> Bool { unicode.category(c) is :nonspacing_mark | :spacing_mark }
+
+// Folding may make one letter of this and what comes before it, as it does of a Korean syllable's
+// parts.
+fn joins_previous(c: Char) -> Bool {
+  is_mark(c) or c is 'ﾞ' | 'ﾟ' or (unicode.script(c) is :hangul and c is not '가'..='힣')
+}
+
+// In these scripts a name runs straight into the words around it. The four letters are Japanese,
+// though Unicode gives them no script.
 fn needs_no_space(c: Char) -> Bool {
   unicode.script(c) is :han | :hiragana | :katakana | :hangul | :thai | :lao | :khmer | :myanmar
+    or c is 'ー' | 'ｰ' | 'ﾞ' | 'ﾟ'
 }
 
 fn visible(text: Str) -> Text {

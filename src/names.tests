@@ -10,13 +10,13 @@ fn chars_where(is_wanted: fn(Char) -> Bool) -> List<Char> {
 }
 
 // Punctuation, symbols, spaces, and raised or otherwise special letters and numbers.
-fn is_sign(c: Char) -> Bool {
+fn is_sign_or_space(c: Char) -> Bool {
   category = unicode.category(c).label
   category is "Lm" | "Nl" | "No" or category[..1] is "P" | "S" | "Z"
 }
 
 test "no sign beside a name hides it" {
-  for sign in chars_where(is_sign) {
+  for sign in chars_where(is_sign_or_space) {
     expect has_name("{sign}Fjord Mutual{sign}", ["Fjord Mutual"])
   }
 }
@@ -26,7 +26,8 @@ fn is_droppable(c: Char) -> Bool {
   is_own_letter = unicode.is_letter(c)
     and (c is 'ー' | 'ｰ' | 'ﾞ' | 'ﾟ'
       or unicode.script(c) is :han | :hiragana | :katakana | :thai | :lao | :khmer | :myanmar)
-  unicode.is_default_ignorable(c) or (is_sign(c) and not c.is_space() and not is_own_letter)
+  unicode.is_default_ignorable(c)
+    or (is_sign_or_space(c) and not c.is_space() and not is_own_letter)
 }
 
 test "every sign can be read as nothing in one place, and as a space in another" {
@@ -56,6 +57,7 @@ test "no invisible character hides a name, whether it's inside a word or in plac
 
 expect has_name("O2 saved money", ["O₂"]) and has_name("O₂ saved money", ["O2"])
 expect has_name("Polaris saved money", ["Polaris™"])
+expect has_name("ABC saved money", ["ⒶⒷⒸ"]) and not has_name("A firm", ["ⒶⒷⒸ"])
 
 // Each row has the ways to write one word.
 const spellings: List<List<Text>> = [
@@ -132,7 +134,7 @@ fn is_vowel_sign(c: Char) -> Bool {
 
 test "a word with one more letter, digit or vowel sign inside it isn't the name" {
   inserted = chars_where(c => unicode.is_letter(c) or unicode.is_digit(c) or is_vowel_sign(c))
-  for c in inserted.filter(c => not is_sign(c) and not unicode.is_default_ignorable(c)) {
+  for c in inserted.filter(c => not is_sign_or_space(c) and not unicode.is_default_ignorable(c)) {
     // Unicode defines a few isolated Arabic forms as a space with a mark on it.
     if unicode.nfkc("{c}").starts_with(" ") { continue }
     expect not has_name("ट{c}ट", ["टट", "ट ट"])
