@@ -144,6 +144,21 @@ test "there's no preview with the customer's name in it, however that's punctuat
   expect_refused(name, body)
 }
 
+test "there's no preview with the customer's name in it, even if that touches a number" {
+  (name, body) = each<(Name, Text)>(
+    ("日本IBM", "日本IBM2024年度の費用を削減した。"),
+    ("日本IBM", "日本IBMAI事業部"),
+    ("万科A", "万科A2023年的成本下降了。"),
+    ("TCL", "TCL2023年的成本下降了。"),
+    ("TCL", "The TCL2023 plan"),
+    ("삼성SDS", "삼성SDS2024년 실적"),
+    ("บริษัท ABC", "บริษัทABC2567"),
+    ("NTTドコモ", "2024NTTドコモ"),
+  )
+
+  expect_refused(name, body)
+}
+
 test "a story is published if the name's letters are only inside a word, or spread over several" {
   (name, body) = each<(Name, Text)>(
     ("Elm", "Helmets were issued."),
