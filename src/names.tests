@@ -111,6 +111,15 @@ test "a name is found however its words are written, and whatever is around it" 
   expect has_name(before + written + after, [name])
 }
 
+test "a name with a letter of a language that needs no spaces is found whatever touches it" {
+  (letter, touching) =
+    (each("山", "や", "ヤ", "산", "ป", "ລ", "ក", "သ"), each("X", "7", "é", "Я", "ट"))
+  expect has_name("{touching}A{letter}B{touching}", [each("A{letter}B", "« A{letter}B ™ »")])
+}
+
+expect has_name("TCL٢٠٢٣", ["TCL"]) and not has_name("TCLX๒", ["TCL๒", "TCL"])
+expect not has_name("XTCL๒", ["TCL๒"])  // A Thai digit isn't a Thai letter.
+
 test "two names are the same just when they have the same words" (count: WordCount) {
   words = List.filled_by(count, _ => sim.one_of(spellings))
   others = words.map(ways => if Sim.below(4) == 0 { sim.one_of(spellings) } else { ways })
@@ -144,11 +153,14 @@ test "a word with one more letter, digit or vowel sign inside it isn't the name"
 // ## A slow model, which tries every reading and calls none of the code that it checks
 
 // A character, and each way to read it. A sign that stands for letters may be read as those too.
-data Glyph { written: Text, readings: List<Text> }
+data Glyph { written: Text, readings: List<Text>, kind: Kind = :separator }
+type Kind = latin | digit | japanese | separator
 
 const letters: List<Glyph> = [
-  Glyph { written: "t", readings: ["t"] },
-  Glyph { written: "M", readings: ["m"] },
+  Glyph { written: "t", readings: ["t"], kind: :latin },
+  Glyph { written: "M", readings: ["m"], kind: :latin },
+  Glyph { written: "2", readings: ["2"], kind: :digit },
+  Glyph { written: "日", readings: ["日"], kind: :japanese },
 ]
 
 const separators: List<Glyph> = [
@@ -158,16 +170,25 @@ const separators: List<Glyph> = [
   Glyph { written: "&", readings: ["", " "] },
   Glyph { written: "\u{2bc}", readings: ["", " "] },
   Glyph { written: "\u{200b}", readings: ["", " "] },
+  Glyph { written: "₂", readings: ["", " ", "2", " 2", "2 ", " 2 "] },
   Glyph { written: "™", readings: ["", " ", "tm", " tm", "tm ", " tm "] },
 ]
 
 fn written(glyphs: [Glyph]) -> Text { glyphs.map(glyph => glyph.written).join("") }
 
-// The words of each reading, with one space around each.
+fn one_space(text: Str) -> Text { text.replace("  ", " ").replace("  ", " ") }
+
+// The words of each reading, with one space around each. A word may end where a letter meets a
+// digit, and on either side of a Japanese letter.
 fn all_readings(glyphs: [Glyph]) -> List<Text> {
-  var found: List<Text> = [" "]
+  var found: List<Text> = [" "], previous = Kind.separator
   for glyph in glyphs + [separators[0]] {
-    longer = found.flat_map(start => glyph.readings.map(end => (start + end).replace("  ", " ")))
+    if glyph.kind != previous or glyph.kind is :japanese {
+      found += found.map(start => start + " ")
+    }
+
+    previous = glyph.kind
+    longer = found.flat_map(start => glyph.readings.map(end => one_space(start + end)))
     found = Set.of(longer).keys()
   }
 
@@ -175,8 +196,10 @@ fn all_readings(glyphs: [Glyph]) -> List<Text> {
 }
 
 fn model_has_name(text: [Glyph], name: [Glyph]) -> Bool {
-  readings = all_readings(text)
-  all_readings(name).any(words => readings.any(reading => reading.contains(words)))
+  (readings, may_touch) = (all_readings(text), name.any(glyph => glyph.kind is :japanese))
+  all_readings(name).any(words => {
+    readings.any(reading => reading.contains(if may_touch { words.trim() } else { words[..] }))
+  })
 }
 
 fn any_glyphs(max_count: Int) -> List<Glyph> {
