@@ -36,9 +36,10 @@ The owner has settled the earlier ones, which are under "Decided" below.
 - A `description` of null leaves the pick to the service, and `{}` chooses to disclose nothing. A body that's malformed gets an ordinary 400, without the code `bad_description`. That covers an unknown field, a band with no `min`, and a label that no table could hold.
 - A slot that can't be filled safely, or that the marketer's choice leaves out, reads "an undisclosed industry", "an undisclosed region" or "an undisclosed number of staff".
 - A result has up to four decimal places, and is at most a trillion either side of 0. Results' names, and results that have no slot, aren't published.
-- A story is neither previewed nor published if it has the customer's whole name, present or former, as whole words. That includes words that come from a slot. In Chinese, Japanese, Korean, Thai, Lao, Khmer and Burmese, the name counts wherever it appears, even inside a longer word.
+- A story is neither previewed nor published if it has the customer's whole name, present or former, as whole words. That includes words that come from a slot.
+- A word may begin or end where a letter meets a digit, or beside a Chinese, Japanese, Korean, Thai, Lao, Khmer or Burmese letter. That goes for the name as well as the story, so "3M" is also found as "3 M".
 - A sign is any character but a space, an ordinary letter or digit, or an accent or vowel mark. So the raised and lowered ones are signs, and "O₂" is also found as "O", but the Japanese ー and 々 are letters. A name that has nothing but signs is found only as the letters that they stand for.
-- A name isn't noticed if it's shortened, inflected, run together or written without its accents, or if it has no letters or digits. A piece stays up if the customer later takes a name that's in it.
+- A piece stays up if the customer later takes a name that's in it.
 - Revising a draft or making a new preview ends its approval. A representative sees a story, with its draft, only while it has a preview.
 - An approval counts only while its giver represents the customer. The story still shows as approved, but publishing it is refused. Another piece's release doesn't end an approval, though it may leave too few matches.
 - A story's labels go by its own description, and not by those of the stories that it links to.

@@ -69,7 +69,8 @@ A representative reaches only their own customer. Lists other than the options t
 - **A choice** is sent as `{"description": {"industry": "finance", "region": "Norway", "size": {"min": 500, "max": 999}}}`. It needn't be among the options, may leave details out, and is for that preview alone. It's refused for the first of these: `bad_description` if a detail has no slot or the band isn't a fixed one, `not_true`, `too_few_matches` and `uses_spare`. The story's preview and approval then stay as they were.
 - **A story comes under** each industry and region that's shared by every company that its description fits, in the table when it's published. That's the labels in the description and, as a rule, the broader ones, but never one that would narrow down who it's about. From then on they count as known about the customer, so they're in its `matches`, though not in its list of `known` descriptions. A story from before there were filters comes under just the labels in its description.
 - **A filter** is compared exactly, under its own heading. With both, a story has to come under both. One that's sent twice, or that no table could hold as a label, gets 400. Send the same filters for each page.
-- **The customer's name** gets a story refused with `names_customer`, whatever its case. Each punctuation mark, sign or invisible character, in the name or the story, may be read as nothing or as a space, and a sign such as ₂ or ™ also as what it stands for. It's refused if any such reading has the name as whole words. So "K.L.P." counts for "KLP", and even "She'll" for "Shell".
+- **The customer's name** gets a story refused with `names_customer`, whatever its case. Each punctuation mark, sign or invisible character, in the name or the story, may be read as nothing or as a space, and a sign such as ₂ or ™ also as what it stands for. It's refused if any such reading has the name as whole words. So "K.L.P." counts for "KLP", and even "She'll" for "Shell". A word may also begin or end where a letter meets a digit, as in "TCL2023". A name with any Chinese, Japanese, Korean, Thai, Lao, Khmer or Burmese letter counts whatever touches it.
+- **The name check has limits.** A space still separates words, so "in a" isn't "INA", "K. L. P." isn't "KLP", and "FjordMutual" isn't "Fjord Mutual". A name with none of those languages' letters isn't found inside a longer word or number, such as "Elm" in "Helmets", "TCL" in "TCLX" or "3M" in "13M". No name is found if it's shortened, inflected, or written with other accents or vowel marks, or if it has no letters or digits.
 - **A result** has a `value`, and becomes a range with one significant digit, or with `digits` of them, up to 3. One that has no more digits than that is printed as it is.
 - **The limits** are 20,000 companies in 32 MiB of JSON, 10,000 customers, 500 stories for each, and 50,000 bytes and 100 results in a draft.
 

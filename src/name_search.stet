@@ -21,7 +21,7 @@ type Search {
 fn Search.new(names: [List<Token>]) -> Search {
   var search = Search {}
   for name in names {
-    steps = steps_of(name)
+    steps = steps_of(if may_be_touched(name) { without_edges(name) } else { name })
     if not steps.any(step => step is :letter(_)) { continue }
     search.starts.add(search.steps.size)
     search.steps.extend(steps)
@@ -30,6 +30,17 @@ fn Search.new(names: [List<Token>]) -> Search {
   }
 
   search
+}
+
+fn may_be_touched(name: [Token]) -> Bool {
+  name.any(token => token is :letter(c) and unicode.is_letter(c) and needs_no_space(c))
+}
+
+// From its first letter to its last, so that it asks for no space around it.
+fn without_edges(name: [Token]) -> [Token] {
+  first = name.find_where(token => token is :letter(_)) else return []
+  last = name.find_last_where(token => token is :letter(_)) else return []
+  name[first..last + 1]
 }
 
 // A name that has nothing but signs is read only as what they stand for.

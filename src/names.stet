@@ -10,7 +10,8 @@ pub fn name_key(name: Str) -> Text { unicode.words(folded(visible(name))).join("
 
 // Whether `text` has one of `names` as whole words, whatever their case. Each sign in either of
 // them may be read as nothing, as a space, or as the letters that it stands for, such as the 2 in
-// "O₂".
+// "O₂". A word may also end where a letter meets a digit, and a name with a letter of a language
+// that needs no spaces counts whatever touches it.
 pub fn has_name(text: Str, names: [Text]) -> Bool {
   var search = Search(names.flat_map(name => forms(name)))
   forms(text).any(tokens => search.finds_name(tokens))
@@ -75,7 +76,11 @@ fn is_sign(c: Char) -> Bool {
 }
 
 // Whether a word may end between two letters that have nothing between them.
-fn may_part(first: Char, second: Char) -> Bool { needs_no_space(first) or needs_no_space(second) }
+fn may_part(first: Char, second: Char) -> Bool {
+  needs_no_space(first)
+    or needs_no_space(second)
+    or unicode.is_digit(first) != unicode.is_digit(second)
+}
 
 // Many scripts write vowels as marks. A mark that belongs to no script doesn't count, since "´" is
 // folded to one, and is often typed for a quote.
