@@ -3,17 +3,12 @@ import server/scenarios { Reply }
 import ./companies { Label, Labels }
 import ./descriptions { Band }
 import ./samples { company, nordic_finance }
-import ./scenes { Office, Piece, open_nordic_office, table_json, three_slots, with_server }
+import ./scenes { Office, open_nordic_office, piece_of, table_json, three_slots, with_server }
 
 const mid_sized = Band { min: 500, max: 999 }
 const nordic_insurer = Description { industry: "insurance", region: "the Nordics", size: mid_sized }
 const norwegian_firm = Description { industry: "finance", region: "Norway", size: mid_sized }
 const norwegian_insurer = Description { industry: "insurance", region: "Norway", size: mid_sized }
-
-fn piece_of(story: Reply) -> Piece {
-  preview = json.object().put("preview", story.text_at("preview.id")).finish()
-  Piece { path: "/stories/{story.text_at("id")}", preview }
-}
 
 fn refusal(reply: Reply) -> Text { "{reply.status()} {reply.text_at("error")}" }
 

@@ -4,7 +4,7 @@ import server/scenarios { Reply, TestClient, anonymous, kill, start, wait }
 import ./companies { Company }
 import ./descriptions { Description }
 import ./samples { company, market }
-import ./scenes { Office, Piece, open_office, table_json, with_server }
+import ./scenes { Office, Piece, open_office, piece_of, table_json, with_server }
 
 with scenarios
 
@@ -214,12 +214,7 @@ test "a story isn't listed more narrowly than the marketer chose" {
     office = open_office()
     office.supply(six_firms())
     (rita, path) = (office.add_customer("a", 2), office.draft("a", both_slots))
-    shown = office.choose(path, Description { industry: "finance", region: "Norway" })
-    piece = Piece {
-      path,
-      preview: json.object().put("preview", shown.text_at("preview.id")).finish(),
-    }
-
+    piece = piece_of(office.choose(path, Description { industry: "finance", region: "Norway" }))
     expect piece.approve(rita).status() == 200 and piece.publish(office.editor).status() == 200
     expect listed("industry=finance&region=Norway") == "A story"
     expect listed("industry=insurance") == ""
@@ -235,5 +230,34 @@ test "a broader label isn't listed if it would tell the customer from the other 
     _ = office.release(office.add_customer(each("a", "b"), 2), "A")
     expect listed("industry=insurance&region=the+Nordics") == "A"
     expect listed("industry=finance") == "" and listed("industry=mutuals") == ""
+  })
+}
+
+// ## A table that changes between the preview and the release
+
+fn insurer(id: Str, country: Str) -> Company {
+  company(id, ["insurance"], [country, "the Nordics"], 100)
+}
+
+fn two_norwegians() -> List<Company> { [insurer("a", "Norway"), insurer("b", "Norway")] }
+fn with_a_swede() -> List<Company> { two_norwegians() + [insurer("c", "Sweden")] }
+
+// Has "A firm in the Nordics." approved under `table`, and returns the representative too.
+fn Office.approved_as_nordic(self, table: [Company]) -> (Piece, TestClient) {
+  @supply(table)
+  (rita, path) = (@add_customer("a", 2), @draft("a", `A firm in {region}.`))
+  piece = piece_of(@choose(path, Description { region: "the Nordics" }))
+  expect piece.approve(rita).status() == 200
+  (piece, rita)
+}
+
+test "a story doesn't come under a label that only a later table implies" {
+  with_server(() => {
+    office = open_office()
+    (piece, _) = office.approved_as_nordic(with_a_swede())
+    office.supply(two_norwegians())
+    expect piece.publish(office.editor).status() == 200
+    expect listed("region=the%20Nordics") == "A story" and listed("industry=insurance") == "A story"
+    expect listed("region=Norway") == ""
   })
 }

@@ -97,10 +97,12 @@ pub fn Office.draft(self, customer: Str, body: Str) -> Text {
 // A story's path, and a request body that names its preview.
 pub data Piece { path: Text, preview: Text }
 
-pub fn Office.preview(self, path: Str) -> Piece {
-  id = @marketer.post("{path}/preview", "").text_at("preview.id")
-  Piece { path, preview: json.object().put("preview", id).finish() }
+pub fn piece_of(story: Reply) -> Piece {
+  preview = json.object().put("preview", story.text_at("preview.id")).finish()
+  Piece { path: "/stories/{story.text_at("id")}", preview }
 }
+
+pub fn Office.preview(self, path: Str) -> Piece { piece_of(@marketer.post("{path}/preview", "")) }
 
 pub fn Office.choose(self, story: Str, description: Description) -> Reply {
   @marketer.post("{story}/preview", json.object().put("description", description).finish())
