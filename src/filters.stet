@@ -1,4 +1,5 @@
 // The filters that readers put on the public list.
+import json { Json }
 import server/http
 import ./companies { Label }
 import ./descriptions { Description }
@@ -12,6 +13,11 @@ pub fn Filter.key(self) -> (Text, Text) { (@industry else "", @region else "") }
 
 // The labels that a story comes under, once each.
 pub data Listing { industries: List<Label> = [], regions: List<Label> = [] }
+
+pub Listing is Json {
+  industries as "industry"
+  regions as "region"
+}
 
 pub fn Listing.of(pieces: [Description]) -> Listing {
   claim every label: Label {

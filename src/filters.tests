@@ -261,3 +261,35 @@ test "a story doesn't come under a label that only a later table implies" {
     expect listed("region=Norway") == ""
   })
 }
+
+fn regions(story: Reply) -> List<Text> {
+  expect story.json_at("preview.labels.industry") == `["insurance"]`
+  json.decode<List<Text>>(story.json_at("preview.labels.region")).sorted()
+}
+
+test "a story comes under the labels that both tables imply, and its preview shows them" {
+  both: List<Text> = ["Norway", "the Nordics"]
+  tables = [(two_norwegians(), both), (with_a_swede(), copy both[1..])]
+  ((first, shown), (second, shared)) = (each(tables), each(tables))
+  with_server(() => {
+    office = open_office()
+    (piece, rita) = office.approved_as_nordic(first)
+    expect regions(rita.get(piece.path)) == shown
+    office.supply(second)
+    kill()
+    start([])
+    expect regions(rita.get(piece.path)) == shown
+
+    kept = shown.filter(label => shared.has(label))
+    expect regions(piece.publish(office.editor)) == kept
+    for label in both {
+      expect listed("region={label.percent_encode()}")
+        == if kept.has(label) { "A story" } else { "" }
+    }
+
+    // Only those count as released, so the Swede is a match unless "Norway" is among them.
+    office.supply(with_a_swede())
+    expect rita.get("/customers/a").int_at("matches") == if kept.has("Norway") { 2 } else { 3 }
+    expect regions(piece.withdraw(rita)) == kept
+  })
+}

@@ -126,6 +126,18 @@ pub State is saved_state.Stored {
       tx.keeps_rule("a preview is its draft, filled from its description", words_follow_draft)
     proved require kept_words_follow_draft
 
+    preview_has_labels = stories.all_changes(before.stories, (_, was, now) => {
+      preview = now?.preview() else return true
+      was?.preview() == preview
+        or preview.implied == preview.description.implied(after.companies().value)
+    })
+
+    kept_preview_has_labels = tx.keeps_rule(
+      "a new preview has just the labels that its description implies",
+      preview_has_labels,
+    )
+    proved require kept_preview_has_labels
+
     approval_is_customers = stories.all_changes(before.stories, (_, was, now) => {
       some(Story { customer, stage: :approved(approval), .. }) = now else return true
       approval.by == tx.user_id
@@ -148,6 +160,15 @@ pub State is saved_state.Stored {
     kept_release_was_approved =
       tx.keeps_rule("an editor publishes just what the customer approved", release_was_approved)
     proved require kept_release_was_approved
+
+    labels_were_approved = stories.all_changes(before.stories, (_, was, now) => {
+      (_, release) = new_release(was, now) else return true
+      release.implied.all(label => release.approval.preview.implied.has(label))
+    })
+
+    kept_labels_were_approved =
+      tx.keeps_rule("a release has no label that its preview lacked", labels_were_approved)
+    proved require kept_labels_were_approved
 
     release_is_anonymous = stories.all_changes(before.stories, (_, was, now) => {
       (id, release) = new_release(was, now) else return true

@@ -89,7 +89,7 @@ test "a customer has at most 500 stories" {
 
 fn preview_of(description: Description) -> Preview {
   wording = Wording { title: "A story", body: "In {description.region_words()}" }
-  Preview { id: "p", description, wording }
+  Preview { id: "p", description, wording, implied: description.implied(market()) }
 }
 
 const norwegian = preview_of(Description { region: "Norway" })
@@ -123,6 +123,13 @@ test "a preview is its draft, filled from its description" {
 
   expect refusal(with_story(:previewed(norwegian)), "mia", state => state.put_story("s", revised))
     == rule
+}
+
+test "a new preview has just the labels that its description implies" {
+  implied = each<List<Description>>([], norwegian.implied + [Description { industry: "insurance" }])
+  expect refusal(with_story(:draft), "mia", state => {
+    set_stage(edit state, :previewed(Preview { ..norwegian, implied }))
+  }) == "a new preview has just the labels that its description implies"
 }
 
 test "only a customer's representative approves its previews" {
@@ -175,6 +182,13 @@ test "an editor publishes just what the customer approved" {
   expect refusal(ready, "ed", publish_norwegian) == rule
 }
 
+test "a release has no label that its preview lacked" {
+  preview = Preview { ..norwegian, implied: norwegian.implied[..each(0, 2)] }
+  expect refusal(with_story(approved(preview)), "ed", state => {
+    force_release(edit state, preview, [preview.description])
+  }) == "a release has no label that its preview lacked"
+}
+
 test "a release is true, is recorded as known, and leaves a large enough crowd" {
   (ready, rule) =
     (with_story(approved(norwegian)), "at a release, all that's known fits enough companies")
@@ -209,7 +223,8 @@ test "a release's labels are recorded as known, counted, and never forgotten" {
 }
 
 test "a release has just the labels that its description implies" {
-  european = preview_of(Description { region: "Europe" })
+  // It was previewed when every company was Norwegian.
+  european = Preview { ..preview_of(Description { region: "Europe" }), implied: norwegian.implied }
   implied = each<List<Description>>([], [european.description, norwegian.description])
   refused = refusal(with_story(approved(european)), "ed", state => {
     customer = Customer { ..fjord, known: [european.description] }

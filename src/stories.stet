@@ -5,8 +5,16 @@ import ./drafts { Draft, Wording }
 import ./filters { Listing }
 
 // The words that would be published. Each preview has a new id, so that whoever acts on one can
-// name the very words that they read.
-pub data Preview { id: Text, description: Description, wording: Wording }
+// name the very words that they read. `implied` has the labels that its description implied when it
+// was made. One from before previews showed labels has none of those.
+pub data Preview {
+  id: Text,
+  description: Description,
+  wording: Wording,
+  implied: List<Description> = [],
+}
+
+pub fn Preview.listing(self) -> Listing { Listing.of([@description] + @implied) }
 
 pub data Approval { preview: Preview, by: Text }
 

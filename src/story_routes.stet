@@ -7,6 +7,7 @@ import ./choices { Subject }
 import ./customers { company_in, names_customer }
 import ./descriptions { Description }
 import ./drafts { Draft }
+import ./filters { Listing }
 import ./paging { Paging }
 import ./state { database, State, Viewer }
 import ./stories { Preview, Story }
@@ -28,12 +29,14 @@ pub fn add_routes(edit router: http.Router<Text>) {
 // ## Reading
 
 // `matches` counts the companies that fit this piece along with those released before it. The three
-// numbers are today's, or for a released story, as they stood at its release.
+// numbers are today's, or for a released story, as they stood at its release. The `labels` are
+// those that it would come under when it was previewed, or those that it came under.
 pub data PreviewView {
   id: Text,
   title: Text,
   body: Text,
   description: Description,
+  labels: Listing,
   matches: Int,
   minimum_matches: Int,
   spare: Int,
@@ -49,7 +52,8 @@ pub fn view(state: State, viewer: Viewer, id: Str) -> StoryView {
 }
 
 fn preview_view(state: State, viewer: Viewer, story: Story) -> PreviewView? {
-  Preview { id, description, wording } = try story.preview()
+  preview = try story.preview()
+  Preview { id, description, wording, .. } = preview
   customer = state.customer(viewer, story.customer)
   (matches, minimum_matches, spare) = match story.release() {
     some(release) => (release.matches, release.minimum, release.spare)
@@ -65,6 +69,7 @@ fn preview_view(state: State, viewer: Viewer, story: Story) -> PreviewView? {
     title: wording.title,
     body: wording.body,
     description,
+    labels: story.release()?.listing() else preview.listing(),
     matches,
     minimum_matches,
     spare,
@@ -190,7 +195,8 @@ fn make_preview(
     }
 
     wording = story.draft.wording(description)
-    story.stage = :previewed(Preview { id: tx.new_id(), description, wording })
+    implied = description.implied(state.company_table(viewer).value)
+    story.stage = :previewed(Preview { id: tx.new_id(), description, wording, implied })
     state.put_story(id, story)
     http.json_of(200, view(state, viewer, id))
   })
