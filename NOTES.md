@@ -19,10 +19,11 @@ The owner has settled the earlier ones, which are under "Decided" below.
 9. No release takes our matches below the agreed number plus our spare. If they're below that already, no release lowers them further. Only a marketer sets the spare.
 10. A preview has exactly the description that the marketer chose, or is refused.
 11. Every option is true and safe, and for every description that could be chosen, some option is at least as narrow in all three details.
-12. A story comes under just the labels that, in the table at its release, are shared by every company that its description fits. So the filters never tell those companies apart. One that was published before there were filters comes under just the labels in its description.
+12. A story comes under just those of its preview's labels that, in the table at its release, are shared by every company that its description fits. So the filters never tell those companies apart.
 13. The labels that a story came under count as released, for rules 1, 2 and 9.
 14. A filtered list is a part of the whole public list, in the same order, and its pages give each of its stories once.
-15. A new table changes no filtered list.
+15. A new table changes no filtered list, and no preview's labels.
+16. A story comes under no label that wasn't in the preview that our representative approved. One that was released before previews had labels keeps those that it came under.
 
 ## Other rules
 - One server is one publisher. The admin is trusted: they can give any account any role, including their own. An account has one role at a time, and a customer may have several representatives, any of whom can approve.
@@ -58,7 +59,7 @@ The owner has accepted each of these, with the limit that it describes.
 - **A marketer enters the agreed number along with the customer.** From then on only that customer's representatives can change it, and they see it beside each preview.
 - **Published pieces stay up if a new table leaves them matching fewer than the agreed number.** The promise is made "at release". Nothing more about that customer is released while it lasts.
 - **The choice of description isn't hidden.** Someone who has the table and knows how the service picks, or which options it lists, may rule out companies that would have been described differently. That can leave just one: with the three companies above and a draft with just a region, the service picks "the Nordics" only for the Swedish one. This isn't defended against.
-- **A customer's row isn't secret from the counts.** Another customer's descriptions, and the numbers of matches that its representative sees, come from the whole table, which includes our row. They don't say which rows were counted, or which are customers, so this is allowed under rule 5.
+- **A customer's row isn't secret from the counts.** Another customer's descriptions, and the labels and numbers of matches that its representative sees, come from the whole table, which includes our row. They don't say which rows were counted, or which are customers, so this is allowed under rule 5.
 - **A story may name a company that it isn't about.** Only its own customer's name is searched for. A story about one customer can name another, whose representative isn't asked, or rule out a company that was counted as a match.
 - **A story's id shows when its draft was first saved,** and it's public once the story is published. Someone who knows when a company was interviewed could use that.
 - **A former name stays reserved for good.** If another company takes a name that a customer once had, even by a typing error, every table that lists it under that name is refused.

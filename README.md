@@ -9,7 +9,7 @@ A marketer supplies a table of comparable companies and drafts a story with slot
     stet build
     ADMIN_NAME=admin ADMIN_PASSWORD='a long password' tmp/main
 
-It listens on 127.0.0.1:8080 and keeps its data in data/. HOST, PORT and DATA change those. Data from before there were spares or filters still opens, but going back to such a version takes a backup. This takes one story all the way, with curl and jq:
+It listens on 127.0.0.1:8080 and keeps its data in data/. HOST, PORT and DATA change those. Data from before there were spares, filters or previews' labels still opens, but going back to such a version takes a backup. This takes one story all the way, with curl and jq:
 
 ```sh
 api() { curl -s -X "$2" "127.0.0.1:8080$3" -H "Authorization: Bearer $1" ${4:+--json "$4"}; }
@@ -67,7 +67,8 @@ A representative reaches only their own customer. Lists other than the options t
 - **A description is safe** if, along with all that's known, it fits the agreed number of companies and keeps the spare. It keeps the spare if it fits that many more, or rules out no company that still fits what's known. A spare leaves room for the table to change, and setting it ends no approval.
 - **The options** are the true, safe descriptions that use only the draft's slots and the fixed bands, which NOTES.md lists. One is left out if an earlier one is at least as narrow in industry, region and size.
 - **A choice** is sent as `{"description": {"industry": "finance", "region": "Norway", "size": {"min": 500, "max": 999}}}`. It needn't be among the options, may leave details out, and is for that preview alone. It's refused for the first of these: `bad_description` if a detail has no slot or the band isn't a fixed one, `not_true`, `too_few_matches` and `uses_spare`. The story's preview and approval then stay as they were.
-- **A story comes under** each industry and region that's shared by every company that its description fits, in the table when it's published. That's the labels in the description and, as a rule, the broader ones, but never one that would narrow down who it's about. From then on they count as known about the customer, so they're in its `matches`, though not in its list of `known` descriptions. A story from before there were filters comes under just the labels in its description.
+- **A preview's `labels`,** as in `{"industry": ["insurance"], "region": ["the Nordics"]}`, are the industries and regions that are shared by every company that its description fits, in the table when it's made. That's the labels in the description and, as a rule, the broader ones, but never one that would narrow down who it's about. A new table doesn't change them. An unreleased preview from before there were `labels` has just those in its description.
+- **A story comes under** those of its preview's labels that are still shared in that way when it's published, and its `labels` then shows just those. From then on they count as known about the customer, so they're in its `matches`, though not in its list of `known` descriptions. A story that an earlier version released keeps its labels, which are just those in its description if that was before there were filters.
 - **A filter** is compared exactly, under its own heading. With both, a story has to come under both. One that's sent twice, or that no table could hold as a label, gets 400. Send the same filters for each page.
 - **The customer's name** gets a story refused with `names_customer`, whatever its case. Each punctuation mark, sign or invisible character, in the name or the story, may be read as nothing or as a space, and a sign such as ₂ or ™ also as what it stands for. It's refused if any such reading has the name as whole words. So "K.L.P." counts for "KLP", and even "She'll" for "Shell". A word may also begin or end where a letter meets a digit, as in "TCL2023". A name with any Chinese, Japanese, Korean, Thai, Lao, Khmer or Burmese letter counts whatever touches it.
 - **The name check has limits.** A space still separates words, so "in a" isn't "INA", "K. L. P." isn't "KLP", and "FjordMutual" isn't "Fjord Mutual". A name with none of those languages' letters isn't found inside a longer word or number, such as "Elm" in "Helmets", "TCL" in "TCLX" or "3M" in "13M". No name is found if it's shortened, inflected, or written with other accents or vowel marks, or if it has no letters or digits.
@@ -80,7 +81,7 @@ These are proved for every route and every input, trusting the libraries for sto
 - At each release, everything released about that customer, read together, fits at least the agreed number of rows in the table as it is then. That covers the descriptions in its stories, published or withdrawn, and the labels that were saved with them. Reading only some of them leaves no fewer rows.
 - No release takes a customer's matches below its agreed number plus its spare, or lowers them if they're below that already.
 - A released description is true of the customer's row in that table.
-- The labels that are saved with a release are just those that are shared by every company in that table that its description fits.
+- The labels that are saved with a preview are just those that are shared by every company in that day's table that its description fits. Those that are saved with a release are just the ones that were in the approved preview, and are still shared in that way.
 - A preview's words are its draft's prose, unchanged but for doubled braces, with each slot filled from the preview's description or from the result that the slot names.
 - Nothing is released in which the name check finds the customer's present or former name, and no former name is forgotten. What the check finds is only tested, against a slow model that tries every reading.
 - Only an editor publishes, and only the very preview that the customer's representative approved. A released story can then only be withdrawn, by an editor or that customer's representative.

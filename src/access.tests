@@ -63,19 +63,20 @@ fn Words.labels(self) -> Labels {
   [some(@first), @second, @third].filter_map(word => word.map(it => it.label()))
 }
 
-// A story about the first row of the table of its day.
+// A story about the row `own`, which was in the table at its preview and the one at its release.
 data Sketch {
   own: Row,
-  others: [Row?; 3],
+  others_at_preview: [Row?; 3],
+  others_at_release: [Row?; 3],
   gives_industry: Bool,
   gives_region: Bool,
-  second: Few,  // Stories are often published at the same moment.
-  is_old: Bool,
+  second: Few,   // Stories are often published at the same moment.
+  is_old: Bool,  // Its preview is from before previews had labels.
   is_withdrawn: Bool,
 }
 
-fn Sketch.table(self) -> List<Company> {
-  rows = [@own] + @others.filter_map(row => row)
+fn Sketch.table(self, others: [Row?]) -> List<Company> {
+  rows = [@own] + others.filter_map(row => row)
   rows.map(row => company("any", row.industry.labels(), row.region.labels(), 100))
 }
 
@@ -88,7 +89,12 @@ fn Sketch.description(self) -> Description {
 
 fn Sketch.story(self) -> Story {
   var release = release_at(@second, @description(), Wording { title: "A story", body: "Words" })
-  if not @is_old { release.implied = @description().implied(@table()) }
+  if not @is_old {
+    release.approval.preview.implied = @description().implied(@table(@others_at_preview))
+  }
+
+  release.implied =
+    @description().still_implied(@table(@others_at_release), release.approval.preview.implied)
   if @is_withdrawn {
     Story { ..published(release), stage: :withdrawn(release) }
   } else {
@@ -108,7 +114,8 @@ fn Sketch.comes_under(self, filter: Filter) -> Bool {
       and (filter.region is none or filter.region == said.region)
   }
 
-  matches = @table().filter(row => has_labels(row, said.industry, said.region))
+  rows = @table(@others_at_preview) + @table(@others_at_release)
+  matches = rows.filter(row => has_labels(row, said.industry, said.region))
   matches.all(row => has_labels(row, filter.industry, filter.region))
 }
 

@@ -115,13 +115,15 @@ pub fn Customer.check_safe(self, companies: [Company], description: Description)
 // The labels that a piece comes under, and how many companies fit all that's known once it's out.
 pub data Disclosure { implied: List<Description>, matches: Int }
 
-// Adds `description` and the labels that it implies to what's known. The table, the agreed number,
-// the spare and what's known may each have changed since the preview.
+// Adds `description` to what's known, with the labels that its preview has `shown` and that it
+// still implies. The table, the agreed number, the spare and what's known may each have changed
+// since.
 pub fn Customer.disclose(
   edit self,
   companies: [Company],
   id: Str,
   description: Description,
+  shown: [Description],
 ) -> Disclosure {
   claim if succeeds {
     result.matches == crowd(companies, @known + @implied) and result.matches >= @minimum
@@ -138,7 +140,9 @@ pub fn Customer.disclose(
   claim if succeeds { @known.has(description) }
   claim every earlier in old @known { @known.has(earlier) }
   claim if succeeds {
-    every label in result.implied { @implied.has(label) }
+    every label: Description {
+      @implied.has(label) == ((old @implied).has(label) or result.implied.has(label))
+    }
   }
 
   claim every earlier in old @implied { @implied.has(earlier) }
@@ -160,7 +164,7 @@ pub fn Customer.disclose(
   }
 
   matches = @check_safe(companies, description)
-  implied = description.implied(companies)
+  implied = description.still_implied(companies, shown)
   @known.push_unique(description)
   add_missing(edit @implied, implied)
   prove every company in companies {

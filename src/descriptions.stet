@@ -160,6 +160,19 @@ pub fn Description.implied(self, companies: [Company]) -> List<Description> {
   shared
 }
 
+// Those of the labels in `shown` that this implies in a table which may have changed since.
+pub fn Description.still_implied(
+  self,
+  companies: [Company],
+  shown: [Description],
+) -> List<Description> {
+  claim every label: Description {
+    result.has(label) == (shown.has(label) and @implied(companies).has(label))
+  }
+
+  @implied(companies).filter(label => shown.has(label))
+}
+
 // ## Wording
 
 // A label is printed as the table has it, so its words fit just the companies that were counted.

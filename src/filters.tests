@@ -162,7 +162,7 @@ test "a new table moves no story, even if it leaves the customer out, and nor do
   })
 }
 
-test "a story's labels are from the table at its publication, even as a new one arrives" {
+test "a story's labels are checked against the table at its publication, even as a new one arrives" {
   with_server(() => {
     office = open_office()
     office.supply(six_firms())
@@ -179,7 +179,7 @@ test "a story's labels are from the table at its publication, even as a new one 
       replies[0].int_at("preview.matches"),
       listed("industry=finance"),
       listed("industry=money"),
-    ) is (4, "A", "") | (3, "", "A")
+    ) is (4, "A", "") | (3, "", "")
   })
 }
 

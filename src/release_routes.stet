@@ -61,8 +61,10 @@ fn publish(caller: SignedIn<Text>, request: Request, id: Str, seen: Seen) -> Res
     if approval.preview.wording.mentions(customer.names()) { fail names_customer() }
 
     rows = state.company_table(viewer)
+    Preview { description, implied: shown, .. } = approval.preview
     Disclosure { implied, matches } =
-      customer.disclose(rows.value, story.customer, approval.preview.description)
+      customer.disclose(rows.value, story.customer, description, shown)
+    prove not approval.preview.wording.mentions(customer.names())
     story.stage = :published(Release {
       approval,
       by: tx.user_id,

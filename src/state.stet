@@ -206,11 +206,12 @@ pub State is saved_state.Stored {
 
     labels_are_implied = stories.all_changes(before.stories, (_, was, now) => {
       (_, release) = new_release(was, now) else return true
-      release.implied == release.approval.preview.description.implied(after.companies().value)
+      preview = release.approval.preview
+      release.implied == preview.description.still_implied(after.companies().value, preview.implied)
     })
 
     kept_labels_are_implied = tx.keeps_rule(
-      "a release has just the labels that its description implies",
+      "a release has just its preview's labels that are still implied",
       labels_are_implied,
     )
     proved require kept_labels_are_implied

@@ -222,7 +222,7 @@ test "a release's labels are recorded as known, counted, and never forgotten" {
     == "what's known about a customer is never forgotten"
 }
 
-test "a release has just the labels that its description implies" {
+test "a release has just its preview's labels that are still implied" {
   // It was previewed when every company was Norwegian.
   european = Preview { ..preview_of(Description { region: "Europe" }), implied: norwegian.implied }
   implied = each<List<Description>>([], [european.description, norwegian.description])
@@ -231,7 +231,7 @@ test "a release has just the labels that its description implies" {
     force_release_about(edit state, customer, Release { ..release_of(european), implied })
   })
 
-  expect refused == "a release has just the labels that its description implies"
+  expect refused == "a release has just its preview's labels that are still implied"
 }
 
 test "no release uses the spare, or lowers matches that are already short of it" {

@@ -18,8 +18,9 @@ pub fn Preview.listing(self) -> Listing { Listing.of([@description] + @implied) 
 
 pub data Approval { preview: Preview, by: Text }
 
-// `matches`, `minimum` and `spare` are as they stood at the release, and so are the labels that its
-// description `implied`. A release from before there were filters has none of those.
+// `matches`, `minimum` and `spare` are as they stood at the release. `implied` has the labels that
+// it came under, and may leave out those in its description. It's empty in a release from before
+// there were filters.
 pub data Release {
   approval: Approval,
   by: Text,
