@@ -1,9 +1,11 @@
 import json
-import server/scenarios { Reply }
+import server/scenarios { Reply, anonymous }
 import ./companies { Label, Labels }
 import ./descriptions { Band }
 import ./samples { company, nordic_finance }
-import ./scenes { Office, open_nordic_office, piece_of, table_json, three_slots, with_server }
+import ./scenes {
+  Office, open_nordic_office, open_twin_office, piece_of, table_json, three_slots, with_server,
+}
 
 const mid_sized = Band { min: 500, max: 999 }
 const nordic_insurer = Description { industry: "insurance", region: "the Nordics", size: mid_sized }
@@ -241,6 +243,43 @@ test "the options are refused as a preview is, except for the customer's name" w
     _ = office.marketer.put("/companies", table_json(nordic_finance()[1..]))
     expect refusal(office.marketer.get("{named}/options")) == "409 not_in_table"
     expect office.marketer.get("/stories/unknown/options").status() == 404
+  })
+}
+
+const insurer_in = `An insurer in {region} cut its costs.`
+
+test "a label with the customer's name in it is neither offered nor picked" with scenarios {
+  with_server(() => {
+    (office, rita) = open_twin_office("Zurich", region: ["Zurich", "Switzerland"])
+    story = office.draft("fjord", insurer_in)
+    expect office.has_one_option(story, Description { region: "Switzerland" }, 2)
+    expect refusal(office.choose(story, Description { region: "Zurich" })) == "409 names_customer"
+
+    // The story still comes under that label, as one about its twin would.
+    piece = office.preview(story)
+    expect piece.approve(rita).text_at("preview.body") == "An insurer in Switzerland cut its costs."
+    regions = piece.publish(office.editor).json_at("preview.labels.region")
+    expect json.decode<List<Text>>(regions).sorted() == ["Switzerland", "Zurich"]
+    expect anonymous().get("/published?region=Zurich").int_at("stories.size") == 1
+  })
+}
+
+test "a detail is undisclosed if its only label has the customer's name" with scenarios {
+  with_server(() => {
+    (office, _) = open_twin_office("Zurich", region: ["Zurich"])
+    story = office.draft("fjord", insurer_in)
+    expect office.has_one_option(story, Description {}, 2)
+    expect office.marketer.post("{story}/preview", "").text_at("preview.body")
+      == "An insurer in an undisclosed region cut its costs."
+  })
+}
+
+test "a label isn't picked if the customer's name is one of its words" with scenarios {
+  with_server(() => {
+    (office, _) = open_twin_office("Cloud", industry: ["cloud software", "software"])
+    story = office.draft("fjord", `A firm in {industry}.`)
+    expect office.marketer.post("{story}/preview", "").text_at("preview.body")
+      == "A firm in software."
   })
 }
 
