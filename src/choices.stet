@@ -3,6 +3,7 @@ import error
 import ./companies { Company }
 import ./customers { Customer, too_few_matches }
 import ./descriptions { Description, crowd }
+import ./names { has_name }
 import ./search {
   Candidate, Wanted, best_candidates, best_description, is_allowed, is_as_informative,
 }
@@ -10,11 +11,14 @@ import ./search {
 // The customer that a story is about, with today's table and its own row in it.
 pub data Subject { customer: Customer, companies: Frozen<List<Company>>, row: Company }
 
-// It uses only the draft's slots and the fixed bands, and is true and safe.
+// It uses only the draft's slots and the fixed bands, is true and safe, and has no label with the
+// customer's name in it.
 spec fn Subject.may_choose(self, description: Description, wanted: Wanted) -> Bool {
   is_allowed(description, wanted)
     and description.fits(@row)
     and @customer.is_safe(@companies.value, description)
+    and (if description.industry is some(label) { not has_name(label, @customer.names()) })
+    and (if description.region is some(label) { not has_name(label, @customer.names()) })
 }
 
 // What's already known fits fewer than the agreed number.

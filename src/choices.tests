@@ -353,8 +353,14 @@ fn Subject.seems_safe(self, said: Description) -> Bool {
     and (left >= @customer.minimum + @customer.spare or left == @left_by(Description {}))
 }
 
+// The model's labels are single letters, and a name is the same letter as a capital.
+fn Subject.could_choose(self, said: Description) -> Bool {
+  names = ([@customer.name] + @customer.former_names).map(name => name.lower_ascii())
+  @seems_safe(said) and not names.any(name => said.industry == name or said.region == name)
+}
+
 fn Subject.model_options(self, wanted: Wanted) -> List<Description> {
-  safe = true_places(@row, wanted).filter(places => @seems_safe(places.description(@row)))
+  safe = true_places(@row, wanted).filter(places => @could_choose(places.description(@row)))
   ranked = safe.sorted_by(places => {
     said = places.description(@row)
     unsaid = [said.industry is none, said.region is none, said.size is none].count(it => it)
@@ -381,9 +387,16 @@ test "the options, the pick and each choice agree with the model, over a series 
   caution: Small,
   turns: [Turn; 3],
   was_listed: Bool,
+  name: Small,
+  former_name: Small,
 ) {
   rows = first_rows.map(it => it.company()) + more_rows.map(it => it.company())
-  var customer = Customer { name: "any", minimum: 2 + caution }
+  var customer = Customer {
+    name: ["any", "any", "A", "B"][name],
+    former_names: [["other", "other", "A", "C"][former_name]],
+    minimum: 2 + caution,
+  }
+
   if was_listed {
     customer.implied.push(Description { region: rows[0].region.last() })
   }
@@ -393,7 +406,7 @@ test "the options, the pick and each choice agree with the model, over a series 
     subject.customer.spare = spare
     for places in true_places(subject.row, wanted) {
       said = places.description(subject.row)
-      if subject.seems_safe(said) {
+      if subject.could_choose(said) {
         subject.check_choice(said, wanted)
       } else {
         expect subject.check_choice(said, wanted) fails error.Error { status: 409, .. }
