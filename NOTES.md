@@ -18,7 +18,7 @@ The owner has settled the earlier ones, which are under "Decided" below.
 8. Only an editor or our own representative withdraws a piece about us. Only a marketer adds or renames a customer, or writes, revises, previews or deletes a draft. An approval is ended only by a marketer or our own representative, and a story never passes to another customer.
 9. No release takes our matches below the agreed number plus our spare. If they're below that already, no release lowers them further. Only a marketer sets the spare.
 10. A preview has exactly the description that the marketer chose, or is refused.
-11. Every option is true and safe, and for every description that could be chosen, some option is at least as narrow in all three details.
+11. Every option is true and safe, and has no label with our name in it. For every description that could be chosen, some option is at least as narrow in all three details.
 12. A story comes under just those of its preview's labels that, in the table at its release, are shared by every company that its description fits. So the filters never tell those companies apart.
 13. The labels that a story came under count as released, for rules 1, 2 and 9.
 14. A filtered list is a part of the whole public list, in the same order, and its pages give each of its stories once.

@@ -65,10 +65,10 @@ A representative reaches only their own customer. Lists other than the options t
 - **A company** has an `id` that stays the same from one table to the next, such as its registration number. Its `industry` and `region` each list 1 to 6 true labels, narrowest first, worded as they should be printed.
 - **A draft's slots** are `{industry}`, `{region}`, `{size}` and `{result:NAME}`. Write `{{` or `}}` for a brace.
 - **A description is safe** if, along with all that's known, it fits the agreed number of companies and keeps the spare. It keeps the spare if it fits that many more, or rules out no company that still fits what's known. A spare leaves room for the table to change, and setting it ends no approval.
-- **The options** are the true, safe descriptions that use only the draft's slots and the fixed bands, which NOTES.md lists. One is left out if an earlier one is at least as narrow in industry, region and size.
-- **A choice** is sent as `{"description": {"industry": "finance", "region": "Norway", "size": {"min": 500, "max": 999}}}`. It needn't be among the options, may leave details out, and is for that preview alone. It's refused for the first of these: `bad_description` if a detail has no slot or the band isn't a fixed one, `not_true`, `too_few_matches` and `uses_spare`. The story's preview and approval then stay as they were.
+- **The options** are the true, safe descriptions that use only the draft's slots and the fixed bands, which NOTES.md lists, and that have no label with the customer's present or former name in it. One is left out if an earlier one is at least as narrow in industry, region and size. An option can still get `names_customer` at the preview, if a slot makes the name together with the prose or another slot, as "A {region} bank" can for "Nordic Bank". So can the service's own words, such as "staff" for a customer of that name.
+- **A choice** is sent as `{"description": {"industry": "finance", "region": "Norway", "size": {"min": 500, "max": 999}}}`. It needn't be among the options, may leave details out, and is for that preview alone. It's refused for the first of these: `bad_description` if a detail has no slot or the band isn't a fixed one, `not_true`, `too_few_matches`, `uses_spare` and `names_customer`. The story's preview and approval then stay as they were.
 - **A preview's `labels`,** as in `{"industry": ["insurance"], "region": ["the Nordics"]}`, are the industries and regions that are shared by every company that its description fits, in the table when it's made. That's the labels in the description and, as a rule, the broader ones, but never one that would narrow down who it's about. A new table doesn't change them. An unreleased preview from before there were `labels` has just those in its description.
-- **A story comes under** those of its preview's labels that are still shared in that way when it's published, and its `labels` then shows just those. From then on they count as known about the customer, so they're in its `matches`, though not in its list of `known` descriptions. A story that an earlier version released keeps its labels, which are just those in its description if that was before there were filters.
+- **A story comes under** those of its preview's labels that are still shared in that way when it's published, and its `labels` then shows just those. That includes a label with the customer's name in it, since leaving it out would single the customer out. From then on they count as known about the customer, so they're in its `matches`, though not in its list of `known` descriptions. A story that an earlier version released keeps its labels, which are just those in its description if that was before there were filters.
 - **A filter** is compared exactly, under its own heading. With both, a story has to come under both. One that's sent twice, or that no table could hold as a label, gets 400. Send the same filters for each page.
 - **The customer's name** gets a story refused with `names_customer`, whatever its case. Each punctuation mark, sign or invisible character, in the name or the story, may be read as nothing or as a space, and a sign such as ₂ or ™ also as what it stands for. It's refused if any such reading has the name as whole words. So "K.L.P." counts for "KLP", and even "She'll" for "Shell". A word may also begin or end where a letter meets a digit, as in "TCL2023". A name with any Chinese, Japanese, Korean, Thai, Lao, Khmer or Burmese letter counts whatever touches it.
 - **The name check has limits.** A space still separates words, so "in a" isn't "INA", "K. L. P." isn't "KLP", and "FjordMutual" isn't "Fjord Mutual". A name with none of those languages' letters isn't found inside a longer word or number, such as "Elm" in "Helmets", "TCL" in "TCLX" or "3M" in "13M". No name is found if it's shortened, inflected, or written with other accents or vowel marks, or if it has no letters or digits.
@@ -93,9 +93,9 @@ These are proved for every route and every input, trusting the libraries for sto
 Those are about each change as it's made, so they say nothing of a story that an earlier version released.
 
 The next ones are proved of the functions that do the work. That each route calls the right function, with the right caller and data, and sends what it returns, is only tested.
-- The service picks a true, safe description, unless what's already known fits fewer than the agreed number. The pick fills as many slots as any that a marketer could choose. Of those that fill as many, it fits the fewest companies when read alone. How a tie is settled is only tested.
-- A marketer's choice passes its check just when it's true and safe, and uses only the draft's slots and the fixed size bands. Exactly that description is then proposed for the preview. Telling which slots a draft has, listing the bands, and which refusal a choice gets, are only tested.
-- Every option could be chosen, and has the right `matches`. For each description that could be chosen, some option is at least as narrow in all three details. Which of two is narrower, the options' order, and that needless ones are left out, are only tested.
+- The service picks a true, safe description, with no label in which the name check finds the customer's name, unless what's already known fits fewer than the agreed number. The pick fills as many slots as any that a marketer could choose. Of those that fill as many, it fits the fewest companies when read alone. How a tie is settled is only tested.
+- A marketer's choice passes its check just when it's true and safe, uses only the draft's slots and the fixed size bands, and has no label in which the name check finds the customer's name. Exactly that description is then proposed for the preview. Telling which slots a draft has, listing the bands, and which refusal a choice gets, are only tested.
+- Every option passes that check, and has the right `matches`. For each description that could be chosen, some option is at least as narrow in all three details. Which of two is narrower, the options' order, and that needless ones are left out, are only tested.
 - A label is printed as it stands, and the words for a size are true of just the companies in its band. A draft can be filled unless it has a stray brace, an unknown slot or a slot for a missing result.
 - A result becomes the range between the nearest numbers, below and above it, that have no more than the allowed digits. So the range holds the value, and doesn't show where in it the value is. It's exact only if the value has no digits to hide. Both ends have the value's sign, and neither is more than twice the other. Printing them is only tested, though for every range that there can be.
 - The check for repeated rows refuses a table just when two rows have the same id or the same name. Which spellings count as the same name is only tested.

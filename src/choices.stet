@@ -1,11 +1,11 @@
 // The descriptions that a story may be given, whether the service picks one or a marketer does.
 import error
-import ./companies { Company }
-import ./customers { Customer, too_few_matches }
+import ./companies { Company, Label }
+import ./customers { Customer, names_customer, too_few_matches }
 import ./descriptions { Description, crowd }
 import ./names { has_name }
 import ./search {
-  Candidate, Wanted, best_candidates, best_description, is_allowed, is_as_informative,
+  Candidate, Wanted, avoids, best_candidates, best_description, is_allowed, is_as_informative,
 }
 
 // The customer that a story is about, with today's table and its own row in it.
@@ -26,6 +26,12 @@ spec fn Subject.is_exposed(self) -> Bool {
   crowd(@companies.value, @customer.all_known()) < @customer.minimum
 }
 
+// The customer's labels that have one of its names in them.
+fn Subject.barred_labels(self) -> List<Label> {
+  names = @customer.names()
+  (@row.industry + @row.region).filter(label => has_name(label, names))
+}
+
 // Fails with the first reason why a marketer can't choose `description`.
 pub fn Subject.check_choice(self, description: Description, wanted: Wanted) {
   claim succeeds == @may_choose(description, wanted)
@@ -42,6 +48,7 @@ pub fn Subject.check_choice(self, description: Description, wanted: Wanted) {
   }
 
   _ = @customer.check_safe(@companies.value, description)
+  if not avoids(description, @barred_labels()) { fail names_customer() }
 }
 
 // The most informative description that could be chosen.
@@ -55,7 +62,7 @@ pub fn Subject.pick(self, wanted: Wanted) -> Description {
   }
 
   minimum = @customer.safe_minimum(@companies.value)
-  best_description(@companies.value, @customer.all_known(), minimum, @row, wanted)
+  best_description(@companies.value, @customer.all_known(), minimum, @row, wanted, @barred_labels())
     else fail too_few_matches()
 }
 
@@ -78,7 +85,14 @@ pub fn Subject.options(self, wanted: Wanted) -> List<Candidate> {
   }
 
   minimum = @customer.safe_minimum(@companies.value)
-  options = best_candidates(@companies.value, @customer.all_known(), minimum, @row, wanted)
+  options = best_candidates(
+    @companies.value,
+    @customer.all_known(),
+    minimum,
+    @row,
+    wanted,
+    @barred_labels(),
+  )
   if options.is_empty() { fail too_few_matches() }
   options
 }

@@ -15,16 +15,20 @@ pub data Candidate { description: Description, matches: Int, matches_alone: Int 
 // Returns none if what's `known` from earlier pieces already fits fewer than `minimum` companies.
 //
 // The best description fills the most slots, and among those, fits the fewest companies. A tie goes
-// to the narrowest industry, then region, then band.
+// to the narrowest industry, then region, then band. A label that's `barred` is never used.
 pub fn best_description(
   companies: [Company],
   known: [Description],
   minimum: Int,
   customer: Company,
   wanted: Wanted,
+  barred: [Label],
 ) -> Description? {
   claim (result is none) == (crowd(companies, known) < minimum)
-  claim if result is some(best) { best.fits(customer) and is_allowed(best, wanted) }
+  claim if result is some(best) {
+    best.fits(customer) and is_allowed(best, wanted) and avoids(best, barred)
+  }
+
   claim if result is some(best) { crowd(companies, known + [best]) >= minimum }
 
   // No description that's true and safe is more informative.
@@ -32,13 +36,14 @@ pub fn best_description(
     every other: Description {
       if other.fits(customer)
           and is_allowed(other, wanted)
+          and avoids(other, barred)
           and crowd(companies, known + [other]) >= minimum {
         is_as_informative(companies, best, other)
       }
     }
   }
 
-  best_candidates(companies, known, minimum, customer, wanted).first()?.description
+  best_candidates(companies, known, minimum, customer, wanted, barred).first()?.description
 }
 
 // The true descriptions that leave `minimum` companies, best first. One is left out if an earlier
@@ -49,21 +54,22 @@ pub fn best_candidates(
   minimum: Int,
   customer: Company,
   wanted: Wanted,
+  barred: [Label],
 ) -> List<Candidate> {
   claim result.is_empty() == (crowd(companies, known) < minimum)
   claim every candidate in result {
-    qualifies(candidate.description, companies, known, minimum, customer, wanted)
+    qualifies(candidate.description, companies, known, minimum, customer, wanted, barred)
       and candidate.matches == crowd(companies, known + [candidate.description])
   }
 
   claim every other: Description {
-    if qualifies(other, companies, known, minimum, customer, wanted) {
+    if qualifies(other, companies, known, minimum, customer, wanted, barred) {
       is_covered(other, result, customer)
         and is_as_informative(companies, result[0].description, other)
     }
   }
 
-  ranked = all_candidates(companies, known, minimum, customer, wanted)
+  ranked = all_candidates(companies, known, minimum, customer, wanted, barred)
     .sorted_by(candidate => (blanks(candidate.description), candidate.matches_alone))
   without_broader(ranked, customer)
 }
@@ -75,9 +81,11 @@ spec fn qualifies(
   minimum: Int,
   customer: Company,
   wanted: Wanted,
+  barred: [Label],
 ) -> Bool {
   description.fits(customer)
     and is_allowed(description, wanted)
+    and avoids(description, barred)
     and crowd(companies, known + [description]) >= minimum
 }
 
@@ -92,16 +100,19 @@ fn all_candidates(
   minimum: Int,
   customer: Company,
   wanted: Wanted,
+  barred: [Label],
 ) -> List<Candidate> {
   claim result.is_empty() == (crowd(companies, known) < minimum)
   claim every candidate in result {
-    qualifies(candidate.description, companies, known, minimum, customer, wanted)
+    qualifies(candidate.description, companies, known, minimum, customer, wanted, barred)
       and candidate.matches == crowd(companies, known + [candidate.description])
       and candidate.matches_alone == fitting(companies, candidate.description)
   }
 
   claim every other: Description {
-    if qualifies(other, companies, known, minimum, customer, wanted) { is_listed(other, result) }
+    if qualifies(other, companies, known, minimum, customer, wanted, barred) {
+      is_listed(other, result)
+    }
   }
 
   combined = combine(known)
@@ -116,8 +127,8 @@ fn all_candidates(
     companies,
     suspects,
     minimum,
-    label_options(customer.industry, wanted.industry),
-    label_options(customer.region, wanted.region),
+    label_options(customer.industry, wanted.industry, barred),
+    label_options(customer.region, wanted.region, barred),
     size_options(customer.staff, wanted.size),
   )
 }
@@ -154,6 +165,10 @@ pub fn Wanted.allows(self, description: Description) -> Bool {
   if description.region is not none and not @region { return false }
   band = description.size else return true
   @size and bands.has(band)
+}
+
+pub fn avoids(description: Description, barred: [Label]) -> Bool {
+  barred.all(label => description.industry != label and description.region != label)
 }
 
 pub spec fn is_as_informative(companies: [Company], best: Description, other: Description) -> Bool {
@@ -252,15 +267,22 @@ fn staff_numbers(companies: [Company], industry: Label?, region: Label?) -> List
   numbers
 }
 
-// Each of the customer's labels, narrowest first, and then none.
-fn label_options(labels: [Label], is_wanted: Bool) -> List<Label?> {
+// Each of the customer's labels that isn't barred, narrowest first, and then none.
+fn label_options(labels: [Label], is_wanted: Bool, barred: [Label]) -> List<Label?> {
   claim every option: Label? {
-    result.has(option) == (option is none or (is_wanted and label_fits(option, labels)))
+    result.has(option)
+      == if option is some(label) {
+        is_wanted and labels.has(label) and not barred.has(label)
+      } else {
+        true
+      }
   }
 
   var options = List<Label?>()
   if is_wanted {
-    for label in labels { options.push(label) }
+    for label in labels {
+      if not barred.has(label) { options.push(label) }
+    }
   }
 
   options.push(none)

@@ -4,7 +4,7 @@ import ./samples { banking, company, insurance, market, norway, shipping, spain,
 const everything = Wanted { industry: true, region: true, size: true }
 
 fn describe_fjord(known: [Description], minimum: Int, wanted: Wanted) -> Description? {
-  best_description(market(), known, minimum, market()[0], wanted)
+  best_description(market(), known, minimum, market()[0], wanted, [])
 }
 
 test "a description is broadened only as far as the agreed number needs" {
@@ -34,7 +34,7 @@ test "the smallest and the largest companies get a band" {
     (100_000_000, Band { min: 100_000, max: none }),
   ] {
     twins = [company("a", banking, spain, staff), company("b", banking, spain, staff)]
-    expect best_description(twins, [], 2, twins[0], Wanted { size: true })?.size == band
+    expect best_description(twins, [], 2, twins[0], Wanted { size: true }, [])?.size == band
   }
 }
 
@@ -92,7 +92,7 @@ test "each piece of a series is as informative as any that's safe" (
   for wanted in series {
     safe = true_descriptions(customer, wanted)
       .filter(option => count_matches(companies, known + [option]) >= minimum)
-    best = best_description(companies, known, minimum, customer, wanted) else {
+    best = best_description(companies, known, minimum, customer, wanted, []) else {
       expect safe.is_empty()
       return
     }
