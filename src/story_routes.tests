@@ -1,3 +1,4 @@
+import json
 import tasks
 import server/scenarios
 import ./companies { Name }
@@ -171,6 +172,27 @@ test "a story is published if the name's letters are only inside a word, or spre
     (office, rita) = open_twin_office(name)
     expect office.approved(rita, body).publish(office.editor).text_at("preview.body") == body
   })
+}
+
+test "the words on either side of a slot don't make a name, and nor do the title's and the body's" {
+  (title, body) = each(
+    ("A story", `It was the first {region} bank to go paperless.`),
+    ("Customers come first", "Bank staff saved time"),
+  )
+
+  with_server(() => {
+    (office, rita) = open_twin_office("First Bank")
+    story = office.draft("fjord", "To be revised")
+    _ = office.marketer.put(story, json.object().put("title", title).put("body", body).finish())
+    piece = office.preview(story)
+    expect piece.approve(rita).status() == 200
+    expect piece.publish(office.editor).text_at("preview.body")
+      == body.replace(`{region}`, "Nordic")
+  })
+}
+
+test "a name that a slot and the prose make together is still refused" {
+  expect_refused("Nordic Bank", `A {region} bank.`)
 }
 
 test "a word that only shares its consonants with the customer's name doesn't stop a preview" {
