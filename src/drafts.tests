@@ -70,3 +70,41 @@ test "a name is found as whole words, however it's spelled" {
   expect not draft(each("Ås & Company", "Gås & Co", "?!")).template().mentions(names)
   expect not draft(every_slot).template().mentions(["Size", "Saved 40"])
 }
+
+// A brace is punctuation, so it doesn't keep two words apart.
+table Word | text: Str {
+  first    | "first"
+  bank     | "bank"
+  other    | "other"
+  brace    | `{{`
+  region   | `{region}`
+  result   | `{result:saved}`
+}
+
+fn spaced(words: [Word]) -> Text { words.map(word => word.text).join(" ") }
+
+// Whether "bank" comes right after one of `left`.
+fn has_pair(words: [Word], left: [Word]) -> Bool {
+  seen = words.filter(word => word is not :brace)
+  for at, word in seen {
+    if left.has(word) and seen.get(at + 1) == :bank { return true }
+  }
+
+  false
+}
+
+test "a name's words have to be neighbors in the title, or in the body" (
+  title: [Word; 3],
+  body: [Word; 4],
+) {
+  (names, said) = (List<Name>.filled(1, "First Bank"), Description { region: "First" })
+  template = Draft { ..draft(spaced(body)), title: spaced(title) }.template()
+  expect template.mentions(names) == (has_pair(title, [:first]) or has_pair(body, [:first]))
+  expect template.fill(said).mentions(names)
+    == (has_pair(title, [:first, :region]) or has_pair(body, [:first, :region]))
+}
+
+test "a name is found in the prose even if it touches a slot" {
+  body: Body = each(`{region}Elm`, `Elm{size}`, `{region}E{{lm{size}`)
+  expect draft(body).template().mentions(["Elm"])
+}
