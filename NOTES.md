@@ -37,7 +37,7 @@ The owner has settled the earlier ones, which are under "Decided" below.
 - A `description` of null leaves the pick to the service, and `{}` chooses to disclose nothing. A body that's malformed gets an ordinary 400, without the code `bad_description`. That covers an unknown field, a band with no `min`, and a label that no table could hold.
 - A slot that can't be filled safely, or that the marketer's choice leaves out, reads "an undisclosed industry", "an undisclosed region" or "an undisclosed number of staff".
 - A result has up to four decimal places, and is at most a trillion either side of 0. Results' names, and results that have no slot, aren't published.
-- A story is neither previewed nor published if it has the customer's whole name, present or former, as whole words. That includes words that come from a slot.
+- A story is neither previewed nor published if it has the customer's whole name, present or former, as whole words. That includes words that come from a slot. The words on either side of a slot aren't neighbors, and nor are the title's last word and the body's first. At a preview, a name in the prose counts even if it touches a slot.
 - A word may begin or end where a letter meets a digit, or beside a Chinese, Japanese, Korean, Thai, Lao, Khmer or Burmese letter. That goes for the name as well as the story, so "3M" is also found as "3 M".
 - A sign is any character but a space, an ordinary letter or digit, or an accent or vowel mark. So the raised and lowered ones are signs, and "O₂" is also found as "O", but the Japanese ー and 々 are letters. A name that has nothing but signs is found only as the letters that they stand for.
 - A piece stays up if the customer later takes a name that's in it.

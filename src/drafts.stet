@@ -6,7 +6,7 @@ import error
 import json { Json }
 import ./companies { Name }
 import ./descriptions { Description, size_phrase }
-import ./names { has_name }
+import ./names { any_has_name }
 import ./rounding { Figure, Rounded }
 import ./search { Wanted }
 
@@ -139,14 +139,19 @@ fn fill_parts(parts: [Part], description: Description) -> Text {
 
 // Whether the prose has one of `names`, even right beside a slot.
 pub fn Template.mentions(self, names: [Name]) -> Bool {
-  var prose = ""
-  for part in @title + @body {
-    if part is :prose(words) { prose.add("{words} ") }
+  any_has_name(passages(@title) + passages(@body), names)
+}
+
+// The prose, split at its slots.
+fn passages(parts: [Part]) -> List<Text> {
+  var found = List<Text>(), passage = ""
+  for part in parts {
+    if part is :prose(words) { passage.add(words) } else { found.push(replace(edit passage, "")) }
   }
 
-  has_name(prose, names)
+  found + [passage]
 }
 
 // Whether a reader would find one of `names`. A slot can supply part of one, as in
 // "Fjord {industry}".
-pub fn Wording.mentions(self, names: [Name]) -> Bool { has_name("{@title} {@body}", names) }
+pub fn Wording.mentions(self, names: [Name]) -> Bool { any_has_name([@title, @body], names) }

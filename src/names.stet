@@ -12,9 +12,12 @@ pub fn name_key(name: Str) -> Text { unicode.words(folded(visible(name))).join("
 // them may be read as nothing, as a space, or as the letters that it stands for, such as the 2 in
 // "O₂". A word may also end where a letter meets a digit, and a name with a letter of a language
 // that needs no spaces counts whatever touches it.
-pub fn has_name(text: Str, names: [Text]) -> Bool {
+pub fn has_name(text: Str, names: [Text]) -> Bool { any_has_name([text], names) }
+
+// The same for several texts. No name runs on from one of them into the next.
+pub fn any_has_name(texts: [Text], names: [Text]) -> Bool {
   var search = Search(names.flat_map(name => forms(name)))
-  forms(text).any(tokens => search.finds_name(tokens))
+  texts.any(text => forms(text).any(tokens => search.finds_name(tokens)))
 }
 
 // A digit counts as a letter here. A gap may be read as nothing or as a space, and so may a sign.
