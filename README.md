@@ -47,7 +47,7 @@ The last line prints "A firm in insurance, based in the Nordics with 500 to 999 
 | `PUT /companies` | marketer | Replaces the table |
 | `GET /companies` | marketer, editor | Shows the table |
 | `POST /customers` | marketer | Makes a company in the table a customer |
-| `GET /customers`, `GET /customers/:company` | any role | Lists customers, or shows what's `known` about one and how many companies that `matches` |
+| `GET /customers`, `GET /customers/:company` | any role | Lists customers, or shows what's `known` about one, its `known_labels`, and how many companies that `matches` |
 | `PUT /customers/:company/minimum` | representative | Changes `minimum_matches`, the agreed number |
 | `PUT /customers/:company/spare` | marketer | Changes the `spare`, which starts at 0 and may be up to 20,000 |
 | `POST /customers/:company/stories`, `PUT` or `DELETE /stories/:id` | marketer | Writes, revises or deletes an unreleased story |
@@ -68,7 +68,8 @@ A representative reaches only their own customer. Lists other than the options t
 - **The options** are the true, safe descriptions that use only the draft's slots and the fixed bands, which NOTES.md lists, and that have no label with the customer's present or former name in it. One is left out if an earlier one is at least as narrow in industry, region and size. An option can still get `names_customer` at the preview, if a slot makes the name together with the prose or another slot, as "A {region} bank" can for "Nordic Bank". So can the service's own words, such as "staff" for a customer of that name.
 - **A choice** is sent as `{"description": {"industry": "finance", "region": "Norway", "size": {"min": 500, "max": 999}}}`. It needn't be among the options, may leave details out, and is for that preview alone. It's refused for the first of these: `bad_description` if a detail has no slot or the band isn't a fixed one, `not_true`, `too_few_matches`, `uses_spare` and `names_customer`. The story's preview and approval then stay as they were.
 - **A preview's `labels`,** as in `{"industry": ["insurance"], "region": ["the Nordics"]}`, are the industries and regions that are shared by every company that its description fits, in the table when it's made. That's the labels in the description and, as a rule, the broader ones, but never one that would narrow down who it's about. A new table doesn't change them. An unreleased preview from before there were `labels` has just those in its description.
-- **A story comes under** those of its preview's labels that are still shared in that way when it's published, and its `labels` then shows just those. That includes a label with the customer's name in it, since leaving it out would single the customer out. From then on they count as known about the customer, so they're in its `matches`, though not in its list of `known` descriptions. A story that an earlier version released keeps its labels, which are just those in its description if that was before there were filters.
+- **A story comes under** those of its preview's labels that are still shared in that way when it's published, and its `labels` then shows just those. That includes a label with the customer's name in it, since leaving it out would single the customer out. A story that an earlier version released keeps its labels, which are just those in its description if that was before there were filters.
+- **A customer's `known_labels`** are all that its stories came under, withdrawn ones included, in the same form as `labels`. They count in its `matches` for good. So a table that drops or respells one stops further releases about that customer, until the label is put back.
 - **A filter** is compared exactly, under its own heading. With both, a story has to come under both. One that's sent twice, or that no table could hold as a label, gets 400. Send the same filters for each page.
 - **The customer's name** gets a story refused with `names_customer`, whatever its case. Each punctuation mark, sign or invisible character, in the name or the story, may be read as nothing or as a space, and a sign such as ₂ or ™ also as what it stands for. It's refused if any such reading has the name as whole words. So "K.L.P." counts for "KLP", and even "She'll" for "Shell". A word may also begin or end where a letter meets a digit, as in "TCL2023". A name with any Chinese, Japanese, Korean, Thai, Lao, Khmer or Burmese letter counts whatever touches it.
 - **The name check has limits.** A space still separates words, so "in a" isn't "INA", "K. L. P." isn't "KLP", and "FjordMutual" isn't "Fjord Mutual". A name with none of those languages' letters isn't found inside a longer word or number, such as "Elm" in "Helmets", "TCL" in "TCLX" or "3M" in "13M". No name is found if it's shortened, inflected, or written with other accents or vowel marks, or if it has no letters or digits.

@@ -6,6 +6,7 @@ import server/verbs { Verbs }
 import ./companies { CompanyId }
 import ./customers { Customer, Minimum, Spare, company_in }
 import ./descriptions { Description }
+import ./filters { Listing }
 import ./paging { Paging }
 import ./state { database, State, Viewer }
 
@@ -17,14 +18,15 @@ pub fn add_routes(edit router: http.Router<Text>) {
   router.write("PUT /customers/:company/spare", set_spare)
 }
 
-// `matches` is how many companies in today's table fit all that's `known`, and the labels that its
-// stories came under.
+// `matches` is how many companies in today's table fit all that's `known`, and the `known_labels`
+// that its stories came under.
 data CustomerView {
   id: Text,
   name: Text,
   minimum_matches: Int,
   spare: Int,
   known: List<Description>,
+  known_labels: Listing,
   matches: Int,
 }
 
@@ -34,7 +36,8 @@ fn view(state: State, viewer: Viewer, id: Str) -> CustomerView {
   customer = state.customer(viewer, id)
   Customer { name, minimum, spare, known, .. } = customer
   matches = state.matches(viewer, customer.all_known())
-  CustomerView { id, name, minimum_matches: minimum, spare, known, matches }
+  known_labels = Listing.of(customer.all_known())
+  CustomerView { id, name, minimum_matches: minimum, spare, known, known_labels, matches }
 }
 
 data Summary is Json { id: Text, name: Text }

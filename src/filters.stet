@@ -11,7 +11,7 @@ pub Filter is http.Query { null_is_none = false }
 // An index's key can't be optional, so "" stands for none. No label is empty.
 pub fn Filter.key(self) -> (Text, Text) { (@industry else "", @region else "") }
 
-// The labels that a story comes under, once each.
+// The labels that a story comes under, or that all of a customer's have, once each.
 pub data Listing { industries: List<Label> = [], regions: List<Label> = [] }
 
 pub Listing is Json {

@@ -262,10 +262,12 @@ test "a story doesn't come under a label that only a later table implies" {
   })
 }
 
-fn regions(story: Reply) -> List<Text> {
-  expect story.json_at("preview.labels.industry") == `["insurance"]`
-  json.decode<List<Text>>(story.json_at("preview.labels.region")).sorted()
+fn regions_at(reply: Reply, field: Str) -> List<Text> {
+  expect reply.json_at("{field}.industry") == `["insurance"]`
+  json.decode<List<Text>>(reply.json_at("{field}.region")).sorted()
 }
+
+fn regions(story: Reply) -> List<Text> { regions_at(story, "preview.labels") }
 
 test "a story comes under the labels that both tables imply, and its preview shows them" {
   both: List<Text> = ["Norway", "the Nordics"]
@@ -291,5 +293,34 @@ test "a story comes under the labels that both tables imply, and its preview sho
     office.supply(with_a_swede())
     expect rita.get("/customers/a").int_at("matches") == if kept.has("Norway") { 2 } else { 3 }
     expect regions(piece.withdraw(rita)) == kept
+    expect regions_at(rita.get("/customers/a"), "known_labels") == kept
+  })
+}
+
+fn expect_respelled(customer: Reply) {
+  expect customer.json_at("known") == `[{}]` and customer.int_at("matches") == 0
+  expect customer.json_at("known_labels") == `{"industry":["insurance"],"region":["the Nordics"]}`
+}
+
+test "a customer shows the labels that count as known, even once a table has respelled them" {
+  with_server(() => {
+    (office, table) = (open_office(), [insurer("a", "Norway"), insurer("b", "Sweden")])
+    office.supply(table)
+    rita = office.add_customer("a", 2)
+    piece = office.ready(rita, "A", "No slots")
+    expect rita.get("/customers/a").json_at("known_labels") == `{"industry":[],"region":[]}`
+
+    expect piece.publish(office.editor).status() == 200
+    respelled = table_json(table).replace("the Nordics", "Nordics")
+    expect office.marketer.put("/companies", respelled).status() == 200
+    expect_respelled(office.marketer.get("/customers/a"))
+
+    expect piece.withdraw(rita).status() == 200
+    kill()
+    start([])
+    expect_respelled(office.marketer.get("/customers/a"))
+
+    office.supply(table)
+    expect rita.get("/customers/a").int_at("matches") == 2
   })
 }
