@@ -95,6 +95,27 @@ def browse(**filters):
     return ids
 
 
+def search_for_names(marketer, editor, representative):
+    """The longest wording, in which 100 of c1's names could begin at every letter and never end."""
+    call(representative, "PUT", "/customers/{}/minimum", {"minimum_matches": 2}, at="c1")
+    rows = [company(i, region=["a." * 40]) for i in [1, 2]]
+    for number in range(100):
+        rows[0]["name"] = "a." * 98 + f"b{number}"
+        call(marketer, "PUT", "/companies", {"companies": rows})
+
+    def preview(body, status):
+        draft = {"title": "Names", "body": body}
+        story = call(marketer, "POST", "/customers/{}/stories", draft, at="c1")["id"]
+        return call(marketer, "POST", "/stories/{}/preview", at=story, status=[status])
+
+    assert preview("{region}" * 6_249 + "b7", 409)["error"] == "names_customer"
+    story = preview("{region}" * 6_250, 200)
+    seen = {"preview": story["preview"]["id"]}
+    call(representative, "POST", "/stories/{}/approval", seen, at=story["id"])
+    call(editor, "POST", "/stories/{}/publication", seen, at=story["id"])
+    call(editor, "DELETE", "/stories/{}/publication", at=story["id"])
+
+
 def exercise():
     admin = call(None, "POST", "/login", ADMIN)
     marketer, editor = appoint(admin, "mia", "marketer"), appoint(admin, "edda", "editor")
@@ -131,8 +152,10 @@ def exercise():
     body = ("{industry}{region}{size}{result:r99}" * 1_388).ljust(50_000, "z")
     story = release({"title": "t" * 300, "body": body, "results": results})
     assert story["preview"]["matches"] == COMPANIES
-    known = call(representative, "GET", "/customers/{}", at="c0")["known"]
-    assert len(known) == len(histories)
+    customer = call(representative, "GET", "/customers/{}", at="c0")
+    assert len(customer["known"]) == len(histories)
+    for labels in [story["preview"]["labels"], customer["known_labels"]]:
+        assert (sorted(labels["industry"]), sorted(labels["region"])) == (INDUSTRIES, REGIONS)
 
     # One table renames every customer.
     for number in range(1, CUSTOMERS):
@@ -155,6 +178,7 @@ def exercise():
     varied = call(marketer, "POST", "/customers/{}/stories", story["draft"], at="c1")["id"]
     options = call(marketer, "GET", "/stories/{}/options", at=varied)["options"]
     assert options == expected_options(rows, 300)
+    search_for_names(marketer, editor, other)
     return story
 
 
