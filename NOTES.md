@@ -1,11 +1,7 @@
 # Notes
 
 ## Open questions
-The ticket on browsing lists a story under all of its customer's labels. That can clash with rules 1 and 4, so those were kept, and rule 12 says what's listed.
-- **Should a story come under a label that says more than its description?** Today it doesn't. If only one insurer is Norwegian, a story that says "insurance, the Nordics" would name its customer by coming under "Norway". Even where enough companies would be left, such a label is a detail that the representative never approved, and it would use up room that later pieces need. So a story with no slots comes under only the labels that the whole table shares. A broader label can say more too: if one of the insurers isn't also listed under "finance", then "insurance" alone doesn't come under it. To list more, the labels would have to be shown in the preview and approved with it.
-- **Should staff be shown the labels that count as known?** A label that a story came under is counted in later tables, as if the story had said it. So a table that drops or respells "finance" stops further releases about each customer whose story came under it, until the label is put back. A customer's `matches` shows that, but its `known` still lists only descriptions.
-
-The owner has settled the earlier ones, which are under "Decided" below.
+There are none. The owner has settled the earlier ones, and the reviews', which are under "Decided" below.
 
 ## Rules that must always hold
 1. When a piece about us is released, everything released about us, read together, fits at least the agreed number of companies in the table.
@@ -33,20 +29,19 @@ The owner has settled the earlier ones, which are under "Decided" below.
 - The most informative description is the one that fills the most slots, and then fits the fewest companies when read alone. A tie goes to the narrowest industry, then region, then band. Between bands, that's the one that spans the fewest of the numbers above, and then the lower.
 - A label that a customer's row lists twice is as narrow as its first place.
 - The spare is shown beside a preview's agreed number too. For a released story it's as it stood at the release, and 0 if that was before there were spares.
-- A choice is judged once the story is found to be unreleased and its customer to be in the table, and before the search for the customer's name.
+- A choice is judged once the story is found to be unreleased and its customer to be in the table, and before the story is searched for the customer's name. A chosen label that has the name is refused even if the prose around its slot would hide it.
 - A `description` of null leaves the pick to the service, and `{}` chooses to disclose nothing. A body that's malformed gets an ordinary 400, without the code `bad_description`. That covers an unknown field, a band with no `min`, and a label that no table could hold.
 - A slot that can't be filled safely, or that the marketer's choice leaves out, reads "an undisclosed industry", "an undisclosed region" or "an undisclosed number of staff".
 - A result has up to four decimal places, and is at most a trillion either side of 0. Results' names, and results that have no slot, aren't published.
 - A story is neither previewed nor published if it has the customer's whole name, present or former, as whole words. That includes words that come from a slot. The words on either side of a slot aren't neighbors, and nor are the title's last word and the body's first. At a preview, a name in the prose counts even if it touches a slot.
 - A word may begin or end where a letter meets a digit, or beside a Chinese, Japanese, Korean, Thai, Lao, Khmer or Burmese letter. That goes for the name as well as the story, so "3M" is also found as "3 M".
 - A sign is any character but a space, an ordinary letter or digit, or an accent or vowel mark. So the raised and lowered ones are signs, and "O₂" is also found as "O", but the Japanese ー and 々 are letters. A name that has nothing but signs is found only as the letters that they stand for.
-- A piece stays up if the customer later takes a name that's in it.
 - Revising a draft or making a new preview ends its approval. A representative sees a story, with its draft, only while it has a preview.
 - An approval counts only while its giver represents the customer. The story still shows as approved, but publishing it is refused. Another piece's release doesn't end an approval, though it may leave too few matches.
 - A story's labels go by its own description, and not by those of the stories that it links to.
 - A `from` that came from a list with other filters gives the first page.
 - A withdrawn story can't be published again or deleted, and a customer can't be deleted.
-- A table is refused if two rows share an id or a name, or if a customer's present or former name is under another id. Ids are compared exactly. Names are compared ignoring case, Unicode form, invisible characters and the amount of space between words, but not punctuation. A new name under a customer's id renames it. A company whose id and name both change can't be recognized, and would start with nothing known.
+- A table is refused if two rows share an id or a name, or if a customer's present or former name is under another id. Ids are compared exactly. Names are compared ignoring case, Unicode form, invisible characters and the amount of space between words, but not punctuation. A new name under a customer's id renames it.
 - While a customer is missing from the table, nothing about it is previewed or published.
 - If a customer has outgrown what an earlier piece said, that still counts as known, and later pieces have to be true of the customer as it is now.
 
@@ -63,3 +58,16 @@ The owner has accepted each of these, with the limit that it describes.
 - **A story may name a company that it isn't about.** Only its own customer's name is searched for. A story about one customer can name another, whose representative isn't asked, or rule out a company that was counted as a match.
 - **A story's id shows when its draft was first saved,** and it's public once the story is published. Someone who knows when a company was interviewed could use that.
 - **A former name stays reserved for good.** If another company takes a name that a customer once had, even by a typing error, every table that lists it under that name is refused.
+- **No story comes under a label that says more than its description.** So one with no slots comes under only the labels that the whole table shares, and "insurance" doesn't come under "finance" if one of the insurers isn't listed there.
+- **A label that a story came under counts for good, as it was spelled.** Staff see it in `known_labels`, and have to put it back in the table before anything more is released.
+- **A story comes under a label that has its customer's name,** if every company that its description fits has that label. Leaving it out would single the customer out.
+- **A reader who has two tables may narrow a customer down.** Two linked stories can each fit enough companies in the table at their release, while only the customer fits in both tables.
+- **Other spellings of a name aren't caught,** such as "Smith and Sons" for "Smith & Sons", Greek capitals without their accents, or Arabic and Hebrew with vowel marks added.
+- **Markup isn't understood.** `<b>Fjord</b> Mutual`, `Fjord&nbsp;Mutual` and `Fjord%20Mutual` don't count as "Fjord Mutual".
+- **Nobody can overrule the name check.** A customer named "If" can't have the word "if" in a story.
+- **A story stays up if its customer later takes a name that's in it,** and nobody is warned.
+- **One company can count twice,** if a table lists it as both "Fjord Mutual AS" and "Fjord Mutual A.S.".
+- **A customer whose id and name both change starts afresh.** It can't be recognized, so nothing is known about it, and its stories aren't linked to the earlier ones.
+- **A table can give a customer's id to another company.** That's taken for a new name, with no warning.
+- **A second approval replaces the first.** If the second representative then loses the role, the story has to be approved again.
+- **Nobody else can remove an admin, and no password can be changed.**

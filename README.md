@@ -109,9 +109,10 @@ It's checked on every change that the table has each id once, and that the limit
 The rest is only tested. That includes:
 - That no reply to a reader, or to another customer's representative, gives away a result's later digits, the customer's name, more of its row than was published, which company a story is about, that a company is a customer, or a story that's waiting or withdrawn. Each is tried on one or two examples, and timing isn't compared.
 - That the public list is complete and in order, and who may read the table.
+- That `labels` and `known_labels` show the labels that were saved, and that data from before previews had labels is read as described above.
 - That a filter gives just the stories that have its labels, in the whole list's order, once each and in full pages.
 - That a customer takes the name that a new table gives it, and that a table is refused if it has that customer's name under another id. The proofs know a customer only by its id, so one whose id and name both change starts with nothing known.
 - That an approval lapses as soon as its giver deletes their account, and that the numbers shown beside a preview are the right ones.
 - That a valid request is accepted, and that the data survives a crash.
 
-Enough matching rows don't prove that nobody can work out who a customer is. A reader may narrow them down by comparing two tables, by seeing which stories aren't linked, or by knowing how the service picks. Nothing checks that the table is honest, or what the prose gives away, such as an exact figure that's typed into it. NOTES.md has the open questions and the limits that the owner has accepted, and REVIEWS.md has the known bugs.
+Enough matching rows don't prove that nobody can work out who a customer is. A reader may narrow them down by comparing two tables, by seeing which stories aren't linked, or by knowing how the service picks. Nothing checks that the table is honest, or what the prose gives away, such as an exact figure that's typed into it. NOTES.md has the limits that the owner has accepted.

@@ -1,4 +1,5 @@
 # Reviews
+The four bugs below have since been fixed, and the owner's answers to the questions are in NOTES.md.
 
 ## 2027-01-09, at b372253
 Two bugs, both in the search for the customer's name. None was found in the counting, the rounding, the roles or the filters.
