@@ -82,7 +82,7 @@ These are proved for every route and every input, trusting the libraries for sto
 - At each release, everything released about that customer, read together, fits at least the agreed number of rows in the table as it is then. That covers the descriptions in its stories, published or withdrawn, and the labels that were saved with them. Reading only some of them leaves no fewer rows.
 - No release takes a customer's matches below its agreed number plus its spare, or lowers them if they're below that already.
 - A released description is true of the customer's row in that table.
-- The labels that are saved with a preview are just those that are shared by every company in that day's table that its description fits. Those that are saved with a release are just the ones that were in the approved preview, and are still shared in that way.
+- The labels that are saved with a release are just those of the approved preview's that are shared by every company in that table that its description fits.
 - A preview's words are its draft's prose, unchanged but for doubled braces, with each slot filled from the preview's description or from the result that the slot names.
 - Nothing is released in which the name check finds the customer's present or former name, and no former name is forgotten. What the check finds is only tested, against a slow model that tries every reading.
 - Only an editor publishes, and only the very preview that the customer's representative approved. A released story can then only be withdrawn, by an editor or that customer's representative.
@@ -97,6 +97,7 @@ The next ones are proved of the functions that do the work. That each route call
 - The service picks a true, safe description, with no label in which the name check finds the customer's name, unless what's already known fits fewer than the agreed number. The pick fills as many slots as any that a marketer could choose. Of those that fill as many, it fits the fewest companies when read alone. How a tie is settled is only tested.
 - A marketer's choice passes its check just when it's true and safe, uses only the draft's slots and the fixed size bands, and has no label in which the name check finds the customer's name. Exactly that description is then proposed for the preview. Telling which slots a draft has, listing the bands, and which refusal a choice gets, are only tested.
 - Every option passes that check, and has the right `matches`. For each description that could be chosen, some option is at least as narrow in all three details. Which of two is narrower, the options' order, and that needless ones are left out, are only tested.
+- The labels that are proposed for a preview are just those that are shared by every company that its description fits, if it fits any.
 - A label is printed as it stands, and the words for a size are true of just the companies in its band. A draft can be filled unless it has a stray brace, an unknown slot or a slot for a missing result.
 - A result becomes the range between the nearest numbers, below and above it, that have no more than the allowed digits. So the range holds the value, and doesn't show where in it the value is. It's exact only if the value has no digits to hide. Both ends have the value's sign, and neither is more than twice the other. Printing them is only tested, though for every range that there can be.
 - The check for repeated rows refuses a table just when two rows have the same id or the same name. Which spellings count as the same name is only tested.

@@ -297,6 +297,25 @@ test "a story comes under the labels that both tables imply, and its preview sho
   })
 }
 
+test "a preview's description and labels are from one table, even as a new one arrives" {
+  with_server(() => {
+    office = open_office()
+    office.supply(two_norwegians())
+    _ = office.add_customer("a", 2)
+    story = office.draft("a", `{region}`)
+
+    // The insurers have moved, and the only Norwegian firm is a bank.
+    table = table_json([insurer("a", "Sweden"), insurer("b", "Sweden"), six_firms()[4]])
+    replies = simulate(only: [], () => tasks.map_index(2, i => {
+      if i == 0 { return office.marketer.post("{story}/preview", "") }
+      office.marketer.put("/companies", table)
+    }))
+
+    expect replies[1].status() == 200
+    expect regions(replies[0]) == [replies[0].text_at("preview.body"), "the Nordics"]
+  })
+}
+
 fn expect_respelled(customer: Reply) {
   expect customer.json_at("known") == `[{}]` and customer.int_at("matches") == 0
   expect customer.json_at("known_labels") == `{"industry":["insurance"],"region":["the Nordics"]}`

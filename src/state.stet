@@ -126,18 +126,6 @@ pub State is saved_state.Stored {
       tx.keeps_rule("a preview is its draft, filled from its description", words_follow_draft)
     proved require kept_words_follow_draft
 
-    preview_has_labels = stories.all_changes(before.stories, (_, was, now) => {
-      preview = now?.preview() else return true
-      was?.preview() == preview
-        or preview.implied == preview.description.implied(after.companies().value)
-    })
-
-    kept_preview_has_labels = tx.keeps_rule(
-      "a new preview has just the labels that its description implies",
-      preview_has_labels,
-    )
-    proved require kept_preview_has_labels
-
     approval_is_customers = stories.all_changes(before.stories, (_, was, now) => {
       some(Story { customer, stage: :approved(approval), .. }) = now else return true
       approval.by == tx.user_id

@@ -125,13 +125,6 @@ test "a preview is its draft, filled from its description" {
     == rule
 }
 
-test "a new preview has just the labels that its description implies" {
-  implied = each<List<Description>>([], norwegian.implied + [Description { industry: "insurance" }])
-  expect refusal(with_story(:draft), "mia", state => {
-    set_stage(edit state, :previewed(Preview { ..norwegian, implied }))
-  }) == "a new preview has just the labels that its description implies"
-}
-
 test "only a customer's representative approves its previews" {
   (before, rule) =
     (with_story(:previewed(norwegian)), "only a customer's representative approves its previews")

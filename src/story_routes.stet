@@ -153,10 +153,13 @@ fn list_options(caller: SignedIn<Text>, request: Request, id: Str) -> OptionList
   })
 }
 
-data Proposal { draft: Draft, description: Description }
+data Proposal { draft: Draft, description: Description, implied: List<Description> }
 
 fn propose(state: State, viewer: Viewer, id: Str, chosen: Description?) -> Proposal {
   claim if succeeds and chosen is not none { result.description == chosen }
+  claim if succeeds {
+    result.implied == result.description.implied(state.company_table(viewer).value)
+  }
 
   story = state.unreleased_story(viewer, id)
   (subject, template) = (subject_of(state, viewer, story), story.draft.template())
@@ -166,7 +169,8 @@ fn propose(state: State, viewer: Viewer, id: Str, chosen: Description?) -> Propo
   if template.mentions(names) { fail names_customer() }
   description = chosen else subject.pick(template.wanted())
   if template.fill(description).mentions(names) { fail names_customer() }
-  Proposal { draft: story.draft, description }
+  implied = description.implied(subject.companies.value)
+  Proposal { draft: story.draft, description, implied }
 }
 
 // Without a description, the service picks one.
@@ -184,7 +188,7 @@ fn make_preview(
 ) -> Response {
   _ = database.state().viewer(caller, :draft)  // Anyone else gets 403, whatever they sent.
   chosen = if body.bytes.is_empty() { none } else { choice.read().description }
-  Proposal { draft, description } =
+  Proposal { draft, description, implied } =
     database.read(request, state => propose(state, state.viewer(caller, :draft), id, chosen))
 
   database.write(request, caller, (state, tx) => {
@@ -195,7 +199,6 @@ fn make_preview(
     }
 
     wording = story.draft.wording(description)
-    implied = description.implied(state.company_table(viewer).value)
     story.stage = :previewed(Preview { id: tx.new_id(), description, wording, implied })
     state.put_story(id, story)
     http.json_of(200, view(state, viewer, id))
