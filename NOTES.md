@@ -59,7 +59,7 @@ The owner has accepted each of these, with the limit that it describes.
 - **A story's id shows when its draft was first saved,** and it's public once the story is published. Someone who knows when a company was interviewed could use that.
 - **A former name stays reserved for good.** If another company takes a name that a customer once had, even by a typing error, every table that lists it under that name is refused.
 - **No story comes under a label that says more than its description.** So one with no slots comes under only the labels that the whole table shares, and "insurance" doesn't come under "finance" if one of the insurers isn't listed there.
-- **A label that a story came under counts for good, as it was spelled.** Staff see it in `known_labels`, and have to put it back in the table before anything more is released.
+- **A label that a story came under counts for good, as it was spelled.** If a table that drops or respells it leaves too few matches, staff can find it in `known_labels` and put it back.
 - **A story comes under a label that has its customer's name,** if every company that its description fits has that label. Leaving it out would single the customer out.
 - **A reader who has two tables may narrow a customer down.** Two linked stories can each fit enough companies in the table at their release, while only the customer fits in both tables.
 - **Other spellings of a name aren't caught,** such as "Smith and Sons" for "Smith & Sons", Greek capitals without their accents, or Arabic and Hebrew with vowel marks added.

@@ -69,7 +69,7 @@ A representative reaches only their own customer. Lists other than the options t
 - **A choice** is sent as `{"description": {"industry": "finance", "region": "Norway", "size": {"min": 500, "max": 999}}}`. It needn't be among the options, may leave details out, and is for that preview alone. It's refused for the first of these: `bad_description` if a detail has no slot or the band isn't a fixed one, `not_true`, `too_few_matches`, `uses_spare` and `names_customer`. The story's preview and approval then stay as they were.
 - **A preview's `labels`,** as in `{"industry": ["insurance"], "region": ["the Nordics"]}`, are the industries and regions that are shared by every company that its description fits, in the table when it's made. That's the labels in the description and, as a rule, the broader ones, but never one that would narrow down who it's about. A new table doesn't change them. An unreleased preview from before there were `labels` has just those in its description.
 - **A story comes under** those of its preview's labels that are still shared in that way when it's published, and its `labels` then shows just those. That includes a label with the customer's name in it, since leaving it out would single the customer out. A story that an earlier version released keeps its labels, which are just those in its description if that was before there were filters.
-- **A customer's `known_labels`** are all that its stories came under, withdrawn ones included, in the same form as `labels`. They count in its `matches` for good. So a table that drops or respells one stops further releases about that customer, until the label is put back.
+- **A customer's `known_labels`** are all that its stories came under, withdrawn ones included, in the same form as `labels`. They count in its `matches` for good. So a table that drops or respells one can stop further releases about that customer, until the label is put back.
 - **A filter** is compared exactly, under its own heading. With both, a story has to come under both. One that's sent twice, or that no table could hold as a label, gets 400. Send the same filters for each page.
 - **The customer's name** gets a story refused with `names_customer`, whatever its case. Each punctuation mark, sign or invisible character, in the name or the story, may be read as nothing or as a space, and a sign such as ₂ or ™ also as what it stands for. It's refused if any such reading has the name as whole words. So "K.L.P." counts for "KLP", and even "She'll" for "Shell". A word may also begin or end where a letter meets a digit, as in "TCL2023". A name with any Chinese, Japanese, Korean, Thai, Lao, Khmer or Burmese letter counts whatever touches it.
 - **The name check has limits.** A space still separates words, so "in a" isn't "INA", "K. L. P." isn't "KLP", and "FjordMutual" isn't "Fjord Mutual". A name with none of those languages' letters isn't found inside a longer word or number, such as "Elm" in "Helmets", "TCL" in "TCLX" or "3M" in "13M". No name is found if it's shortened, inflected, or written with other accents or vowel marks, or if it has no letters or digits.
@@ -84,7 +84,7 @@ These are proved for every route and every input, trusting the libraries for sto
 - A released description is true of the customer's row in that table.
 - The labels that are saved with a release are just those of the approved preview's that are shared by every company in that table that its description fits.
 - A preview's words are its draft's prose, unchanged but for doubled braces, with each slot filled from the preview's description or from the result that the slot names.
-- Nothing is released in which the name check finds the customer's present or former name, and no former name is forgotten. What the check finds is only tested, against a slow model that tries every reading.
+- Nothing is released in which the name check finds the customer's present or former name, and no former name is forgotten. What the check finds is only tested, against a slow model that tries every reading of short texts.
 - Only an editor publishes, and only the very preview that the customer's representative approved. A released story can then only be withdrawn, by an editor or that customer's representative.
 - Only a marketer changes the table, adds or renames a customer, sets its spare, or writes, revises, previews or deletes a draft. No story passes to another customer.
 - Only a marketer or the customer's representative ends an approval. It also stops counting while its giver doesn't have that role.

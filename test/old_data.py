@@ -47,7 +47,8 @@ def exercise():
     assert listed("industry=finance") == listed("region=Nordic") == ["First"]
 
 
-subprocess.run(["tar", "-xzf", pathlib.Path(__file__).with_name("before_labels.tar.gz")], check=True)
+archive = pathlib.Path(__file__).with_name("before_labels.tar.gz")
+subprocess.run(["tar", "-xzf", archive], check=True)
 server = subprocess.Popen([os.environ["PROGRAM"]], stdout=subprocess.PIPE)
 try:
     assert server.stdout.readline(), "the server didn't start"
