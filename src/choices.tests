@@ -2,7 +2,7 @@ import json
 import server/scenarios { Reply, anonymous }
 import ./companies { Label, Labels }
 import ./descriptions { Band }
-import ./samples { company, nordic_finance }
+import ./samples { company, nordic_finance, with_fjord_named }
 import ./scenes {
   Office, open_nordic_office, open_twin_office, piece_of, table_json, three_slots, with_server,
 }
@@ -130,8 +130,7 @@ test "a malformed choice is refused, and never taken for no choice" with scenari
 test "a chosen description can't complete the customer's name" with scenarios {
   with_server(() => {
     (office, _) = open_nordic_office()
-    renamed = table_json(nordic_finance()).replace("fjord Group", "Fjord Finance")
-    expect office.marketer.put("/companies", renamed).status() == 200
+    office.supply(with_fjord_named("Fjord Finance", nordic_finance()))
     story = office.draft("fjord", `Fjord {industry}`)
     expect refusal(office.choose(story, Description { industry: "finance" }))
       == "409 names_customer"
@@ -240,7 +239,7 @@ test "the options are refused as a preview is, except for the customer's name" w
     expect piece.publish(office.editor).status() == 200
     expect refusal(office.marketer.get("{piece.path}/options")) == "409 already_released"
 
-    _ = office.marketer.put("/companies", table_json(nordic_finance()[1..]))
+    office.supply(nordic_finance()[1..])
     expect refusal(office.marketer.get("{named}/options")) == "409 not_in_table"
     expect office.marketer.get("/stories/unknown/options").status() == 404
   })

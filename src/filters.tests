@@ -3,31 +3,23 @@ import tasks
 import server/scenarios { Reply, TestClient, anonymous, kill, start, wait }
 import ./companies { Company }
 import ./descriptions { Description }
-import ./samples { company, market }
+import ./samples { company, nordic_firm }
 import ./scenes { Office, Piece, open_office, piece_of, table_json, with_server }
 
 with scenarios
 
-fn firm(id: Str, industry: Str, country: Str) -> Company {
-  company(id, [industry, "finance"], [country, "the Nordics"], 100)
-}
-
 fn six_firms() -> List<Company> {
   [
-    firm("a", "insurance", "Norway"),
-    firm("b", "insurance", "Norway"),
-    firm("c", "banking", "Sweden"),
-    firm("d", "banking", "Sweden"),
-    firm("e", "banking", "Norway"),
-    firm("f", "banking", "Norway"),
+    nordic_firm("a", "insurance", "Norway"),
+    nordic_firm("b", "insurance", "Norway"),
+    nordic_firm("c", "banking", "Sweden"),
+    nordic_firm("d", "banking", "Sweden"),
+    nordic_firm("e", "banking", "Norway"),
+    nordic_firm("f", "banking", "Norway"),
   ]
 }
 
 const both_slots = `{industry}, {region}`
-
-fn Office.supply(self, table: [Company]) {
-  expect @marketer.put("/companies", table_json(table)).status() == 200
-}
 
 // Takes a story with this title as far as its approval.
 fn Office.ready(self, representative: TestClient, title: Str, body: Str = both_slots) -> Piece {
@@ -169,9 +161,9 @@ test "a story's labels are checked against the table at its publication, even as
     piece = office.ready(office.add_customer("a", 2), "A", `{region}`)
 
     // One Norwegian bank has closed, so the new table leaves three matches and not four.
-    table = table_json(six_firms()[..5]).replace("finance", "money")
+    table = six_firms()[..5].map(row => Company { ..row, industry: [row.industry[0], "money"] })
     replies = simulate(only: [], () => tasks.map_index(2, i => {
-      if i == 0 { piece.publish(office.editor) } else { office.marketer.put("/companies", table) }
+      if i == 0 { piece.publish(office.editor) } else { office.supply(table) }
     }))
 
     expect replies[1].status() == 200
@@ -305,10 +297,10 @@ test "a preview's description and labels are from one table, even as a new one a
     story = office.draft("a", `{region}`)
 
     // The insurers have moved, and the only Norwegian firm is a bank.
-    table = table_json([insurer("a", "Sweden"), insurer("b", "Sweden"), six_firms()[4]])
+    table = [insurer("a", "Sweden"), insurer("b", "Sweden"), six_firms()[4]]
     replies = simulate(only: [], () => tasks.map_index(2, i => {
       if i == 0 { return office.marketer.post("{story}/preview", "") }
-      office.marketer.put("/companies", table)
+      office.supply(table)
     }))
 
     expect replies[1].status() == 200
@@ -330,8 +322,7 @@ test "a customer shows the labels that count as known, even once a table has res
     expect rita.get("/customers/a").json_at("known_labels") == `{"industry":[],"region":[]}`
 
     expect piece.publish(office.editor).status() == 200
-    respelled = table_json(table).replace("the Nordics", "Nordics")
-    expect office.marketer.put("/companies", respelled).status() == 200
+    office.supply(table.map(row => Company { ..row, region: [row.region[0], "Nordics"] }))
     expect_respelled(office.marketer.get("/customers/a"))
 
     expect piece.withdraw(rita).status() == 200

@@ -107,16 +107,16 @@ fn with_office(scene: fn()) {
 }
 
 // The sample table, with a company for each name that a customer may be given.
-fn shared_table() -> Text {
-  table_json(market() + access_test.names.map(name => company(name, banking, norway, 700)))
+fn shared_table() -> List<Company> {
+  market() + access_test.names.map(name => company(name, banking, norway, 700))
 }
 
 // Makes a customer with a story at each stage. The published ones don't have its name in them.
 fn set_up_customer(name: Str) -> Customer {
   office = Office { admin: log_in("admin"), marketer: log_in("mia"), editor: log_in("edda") }
-  expect office.marketer.put("/companies", shared_table()).status() == 200
+  office.supply(shared_table())
   representative = office.add_customer(name, 2)
-  spare = appoint(office.admin, "{name}-spare", representative_role(name))
+  leaver = appoint(office.admin, "{name}-leaver", representative_role(name))
   pieces = List.filled_by(5, i => {
     office.preview(office.draft(name, if i < 3 { "Private to {name}" } else { `In {region}` }))
   })
@@ -142,7 +142,7 @@ fn set_up_customer(name: Str) -> Customer {
       "POST /stories/:id/preview",
       "POST /stories/:id/publication",
     ],
-    leavers: [(spare, office.admin.new_request("DELETE", role_path(spare), ""))],
+    leavers: [(leaver, office.admin.new_request("DELETE", role_path(leaver), ""))],
   }
 }
 

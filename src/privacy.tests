@@ -79,8 +79,8 @@ test "outsiders can't tell the customer's name, or more of its row than was publ
     _ = worlds.secretly_either(
       owner: office.marketer,
       outsiders,
-      () => office.marketer.put("/companies", table_json(market())),
-      () => office.marketer.put("/companies", table_json([other] + market()[1..])),
+      () => office.supply(market()),
+      () => office.supply([other] + market()[1..]),
     )
 
     try_changing(outsiders, path_of(office.release(rita, office.draft("fjord", every_slot))))

@@ -1,6 +1,7 @@
 import tasks
 import server/scenarios { kill, start }
-import ./samples { market }
+import ./companies { Company, Labels }
+import ./samples { market, with_fjord_named }
 import ./scenes {
   Piece, draft_json, editor_role, open_nordic_office, open_office, role_path, table_json,
   three_slots, with_server,
@@ -101,23 +102,25 @@ test "of two pieces that are only safe apart, one is published and the other is 
   })
 }
 
+fn market_with_move(id: Str, region: Labels) -> List<Company> {
+  market().map(row => if row.id == id { Company { ..row, region } } else { row })
+}
+
 test "a release goes by the table and the agreed number as they are then" {
   with_server(() => {
     office = open_office()
     rita = office.add_customer("fjord", 3)
     piece = office.approved(rita, `{region}`)
-    moved = table_json(market())
-      .replace(`"Norway","the Nordics","Europe"],"staff":900`, `"Peru"],"staff":900`)
     for (table, refusal) in [
-      (table_json(market()[..4]), "too_few_matches"),
-      (table_json(market()[1..]), "not_in_table"),
-      (moved, "no_longer_true"),
+      (copy market()[..4], "too_few_matches"),
+      (copy market()[1..], "not_in_table"),
+      (market_with_move("fjord", ["Peru"]), "no_longer_true"),
     ] {
-      expect office.marketer.put("/companies", table).status() == 200
+      office.supply(table)
       expect piece.publish(office.editor).text_at("error") == refusal
     }
 
-    _ = office.marketer.put("/companies", table_json(market()))
+    office.supply(market())
     _ = rita.put("/customers/fjord/minimum", `{"minimum_matches":4}`)
     expect piece.publish(office.editor).text_at("error") == "too_few_matches"
     _ = rita.put("/customers/fjord/minimum", `{"minimum_matches":3}`)
@@ -156,15 +159,14 @@ test "a label that a piece implied is counted in a later table, even after its w
     start([])
 
     // There are still three insurers, but Olive is no longer in Europe.
-    moved = table_json(market()).replace(`"Spain","Southern Europe","Europe"`, `"Peru"`)
-    expect office.marketer.put("/companies", moved).status() == 200
+    office.supply(market_with_move("olive", ["Peru"]))
     expect rita.get("/customers/fjord").int_at("matches") == 2
     expect rita.get(second.path).int_at("preview.matches") == 2
     expect second.publish(office.editor).text_at("error") == "too_few_matches"
     expect office.marketer.get("{second.path}/options").text_at("error") == "too_few_matches"
     expect office.marketer.post("{second.path}/preview", "").text_at("error") == "too_few_matches"
 
-    expect office.marketer.put("/companies", table_json(market())).status() == 200
+    office.supply(market())
     expect second.publish(office.editor).int_at("preview.matches") == 3
   })
 }
@@ -183,7 +185,7 @@ test "a representative sees what's known, and how many companies a preview would
     expect rita.get(second.path).int_at("preview.minimum_matches") == 3
 
     // Without Olive, there are two insurers. The release's own count stays as it was.
-    _ = office.marketer.put("/companies", table_json(market().filter(row => row.id != "olive")))
+    office.supply(market().filter(row => row.id != "olive"))
     expect rita.get("/customers/fjord").int_at("matches") == 2
     expect rita.get(first.path).int_at("preview.matches") == 3
   })
@@ -194,8 +196,7 @@ test "a story isn't published if the customer has since taken a name that's in i
     office = open_office()
     rita = office.add_customer("fjord", 3)
     (named, other) = (office.approved(rita, "Project Polaris"), office.approved(rita, "A project"))
-    renamed = table_json(market()).replace("fjord Group", "Polaris")
-    expect office.marketer.put("/companies", renamed).status() == 200
+    office.supply(with_fjord_named("Polaris", market()))
     expect named.publish(office.editor).text_at("error") == "names_customer"
     expect other.publish(office.editor).status() == 200
   })

@@ -1,5 +1,5 @@
 // The sample tables. Most tests use `market`.
-import ./companies { Company, Headcount, Labels }
+import ./companies { Company, Headcount, Labels, Name }
 
 pub const insurance: Labels = ["insurance", "financial services"]
 pub const banking: Labels = ["banking", "financial services"]
@@ -46,6 +46,11 @@ pub fn nordic_finance() -> List<Company> {
   ]
 }
 
-fn nordic_firm(id: Str, industry: Str, country: Str, staff: Headcount) -> Company {
+pub fn nordic_firm(id: Str, industry: Str, country: Str, staff: Headcount = 100) -> Company {
   company(id, [industry, "finance"], [country, "the Nordics"], staff)
+}
+
+// The same table, with another name for Fjord.
+pub fn with_fjord_named(name: Name, table: [Company]) -> List<Company> {
+  table.map(row => if row.id == "fjord" { Company { ..row, name } } else { row })
 }

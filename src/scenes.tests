@@ -37,8 +37,16 @@ pub data Office { admin: TestClient, marketer: TestClient, editor: TestClient }
 pub fn open_office() -> Office {
   admin = log_in("admin")
   marketer = appoint(admin, "mia", marketer_role)
-  expect marketer.put("/companies", table_json(market())).status() == 200
-  Office { admin, marketer, editor: appoint(admin, "edda", editor_role) }
+  office = Office { admin, marketer, editor: appoint(admin, "edda", editor_role) }
+  office.supply(market())
+  office
+}
+
+// Replaces the table, which has to be accepted.
+pub fn Office.supply(self, table: [Company]) -> ignorable Reply {
+  reply = @marketer.put("/companies", table_json(table))
+  expect reply.status() == 200
+  reply
 }
 
 pub fn representative_role(customer: Str) -> Text {
@@ -56,7 +64,7 @@ pub fn Office.add_customer(self, id: Str, minimum: Int) -> TestClient {
 // to 3.
 pub fn open_nordic_office() -> (Office, TestClient) {
   office = open_office()
-  expect office.marketer.put("/companies", table_json(nordic_finance())).status() == 200
+  office.supply(nordic_finance())
   rita = office.add_customer("fjord", 3)
   (office, rita)
 }
@@ -69,8 +77,7 @@ pub fn open_twin_office(
   region: Labels = ["Nordic"],
 ) -> (Office, TestClient) {
   (office, twin) = (open_office(), company("twin", industry, region, 100))
-  table = table_json([Company { ..twin, id: "fjord", name }, twin])
-  expect office.marketer.put("/companies", table).status() == 200
+  office.supply([Company { ..twin, id: "fjord", name }, twin])
   rita = office.add_customer("fjord", 2)
   (office, rita)
 }

@@ -83,10 +83,10 @@ fn true_descriptions(customer: Company, wanted: Wanted) -> List<Description> {
 test "each piece of a series is as informative as any that's safe" (
   own: Sketch,
   others: List<Sketch>,
-  spare: Choice,
+  caution: Choice,
   series: [Wanted; 3],
 ) {
-  (customer, minimum) = (own.company(), 2 + spare)
+  (customer, minimum) = (own.company(), 2 + caution)
   companies = [customer] + others.map(other => other.company())
   var known = List<Description>()
   for wanted in series {

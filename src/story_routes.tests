@@ -1,7 +1,7 @@
 import json
 import tasks
 import server/scenarios
-import ./companies { Name }
+import ./companies { Labels, Name }
 import ./samples { market }
 import ./scenes {
   draft_json, open_nordic_office, open_office, open_twin_office, table_json, three_slots,
@@ -58,9 +58,9 @@ test "there's no preview that names the customer, or that the table can't hide" 
     expect office.marketer.post("{named}/preview", "").text_at("error") == "names_customer"
 
     story = office.draft("fjord", full_body)
-    _ = office.marketer.put("/companies", table_json(market()[..2]))
+    office.supply(market()[..2])
     expect office.marketer.post("{story}/preview", "").text_at("error") == "too_few_matches"
-    _ = office.marketer.put("/companies", table_json(market()[1..]))
+    office.supply(market()[1..])
     expect office.marketer.post("{story}/preview", "").text_at("error") == "not_in_table"
   })
 }
@@ -81,26 +81,42 @@ test "a draft that's revised during the search doesn't get the old one's preview
   })
 }
 
+test "a preview leaves the spare, and shows it beside the agreed number" {
+  with_server(() => {
+    (office, rita) = open_nordic_office()
+    office.set_spare(2)
+    shown = rita.get(office.preview(office.draft("fjord", three_slots)).path)
+    expect shown.text_at("preview.body") == "insurance, the Nordics, 10 to 4,999 staff"
+    expect shown.int_at("preview.matches") == 5
+    expect shown.int_at("preview.minimum_matches") == 3 and shown.int_at("preview.spare") == 2
+  })
+}
+
+// ## The customer's name
+
+// A draft with this body gets no preview, if its customer has this name.
+fn expect_refused(name: Name, body: Str, region: Labels = ["Nordic"]) {
+  with_server(() => {
+    (office, _) = open_twin_office(name, region: region)
+    story = office.draft("fjord", body)
+    reply = office.marketer.post("{story}/preview", "")
+    expect reply.status() == 409 and reply.text_at("error") == "names_customer"
+    expect office.marketer.get(story).text_at("status") == "draft"
+  })
+}
+
 test "there's no preview in which a slot's words complete the customer's name" {
-  (name, body) = each(
+  (name, body) = each<(Name, Text)>(
     ("Fjord Insurance", `Fjord {industry} saved money`),
     ("Norway Mutual", `A {region} mutual saved money`),
     ("Norway Insurance", `A {region} {industry} firm`),
   )
 
-  with_server(() => {
-    office = open_office()
-    table = table_json(market()).replace("fjord Group", name).replace("Sweden", "Norway")
-    expect office.marketer.put("/companies", table).status() == 200
-    _ = office.add_customer("fjord", 2)
-    story = office.draft("fjord", body)
-    expect office.marketer.post("{story}/preview", "").text_at("error") == "names_customer"
-    expect office.marketer.get(story).text_at("status") == "draft"
-  })
+  expect_refused(name, body, region: ["Norway"])
 }
 
 test "there's no preview in which a reader can see the customer's name, however it's typeset" {
-  (name, body) = each(
+  (name, body) = each<(Name, Text)>(
     ("Fjord Mutual", "Fjord Mutual™ saved money"),
     ("Fjord Mutual", "Fjord Mutual¹ saved money"),
     ("Fjord Mutual", "Fjord Mu\u{ad}tual saved money"),  // A soft hyphen isn't seen.
@@ -109,22 +125,7 @@ test "there's no preview in which a reader can see the customer's name, however 
     ("Işık Sigorta", "IŞIK SİGORTA"),
   )
 
-  with_server(() => {
-    office = open_office()
-    table = table_json(market()).replace("fjord Group", name)
-    expect office.marketer.put("/companies", table).status() == 200
-    _ = office.add_customer("fjord", 2)
-    story = office.draft("fjord", body)
-    expect office.marketer.post("{story}/preview", "").text_at("error") == "names_customer"
-  })
-}
-
-fn expect_refused(name: Name, body: Str) {
-  with_server(() => {
-    (office, _) = open_twin_office(name)
-    reply = office.marketer.post("{office.draft("fjord", body)}/preview", "")
-    expect reply.status() == 409 and reply.text_at("error") == "names_customer"
-  })
+  expect_refused(name, body)
 }
 
 test "there's no preview with the customer's name in it, however that's punctuated" {
@@ -197,22 +198,8 @@ test "a name that a slot and the prose make together is still refused" {
 
 test "a word that only shares its consonants with the customer's name doesn't stop a preview" {
   with_server(() => {
-    office = open_office()
-    table = table_json(market()).replace("fjord Group", "टाटा")
-    expect office.marketer.put("/companies", table).status() == 200
-    _ = office.add_customer("fjord", 2)
+    (office, _) = open_twin_office("टाटा")
     story = office.draft("fjord", "रिकॉर्ड टूट गया")  // "The record was broken"
     expect office.marketer.post("{story}/preview", "").status() == 200
-  })
-}
-
-test "a preview leaves the spare, and shows it beside the agreed number" {
-  with_server(() => {
-    (office, rita) = open_nordic_office()
-    office.set_spare(2)
-    shown = rita.get(office.preview(office.draft("fjord", three_slots)).path)
-    expect shown.text_at("preview.body") == "insurance, the Nordics, 10 to 4,999 staff"
-    expect shown.int_at("preview.matches") == 5
-    expect shown.int_at("preview.minimum_matches") == 3 and shown.int_at("preview.spare") == 2
   })
 }

@@ -1,5 +1,5 @@
 import server/scenarios
-import ./samples { market }
+import ./samples { market, with_fjord_named }
 import ./scenes { open_office, sign_up, table_json, with_server }
 
 with scenarios
@@ -11,7 +11,7 @@ test "a marketer supplies the table, and only staff can read it" {
     expect office.editor.put("/companies", table_json([])).status() == 403
     expect sign_up("sam").get("/companies").status() == 403
 
-    expect office.marketer.put("/companies", table_json(market()[..2])).int_at("companies") == 2
+    expect office.supply(market()[..2]).int_at("companies") == 2
     expect office.marketer.get("/companies").body == table_json(market()[..2])
   })
 }
@@ -39,14 +39,14 @@ test "a customer follows a change of name, and can't start afresh under another 
   with_server(() => {
     office = open_office()
     rita = office.add_customer("fjord", 3)
-    renamed = table_json(market()).replace("fjord Group", "Polaris")
-    expect office.marketer.put("/companies", renamed).status() == 200
+    renamed = with_fjord_named("Polaris", market())
+    office.supply(renamed)
     expect rita.get("/customers/fjord").text_at("name") == "Polaris"
 
     story = office.draft("fjord", each("About Polaris", "About Fjord Group"))
     expect office.marketer.post("{story}/preview", "").text_at("error") == "names_customer"
 
-    for table in [renamed, table_json(market())] {
+    for table in [table_json(renamed), table_json(market())] {
       reply = office.marketer.put("/companies", table.replace(`"id":"fjord"`, `"id":"new"`))
       expect reply.text_at("error") == "customer_moved" and reply.text_at("field") == "companies[0]"
     }
