@@ -1,18 +1,16 @@
 import json
-import server/scenarios { Reply, anonymous }
+import server/scenarios { anonymous }
 import ./companies { Label, Labels }
 import ./descriptions { Band }
 import ./samples { company, nordic_finance, with_fjord_named }
 import ./scenes {
-  Office, open_nordic_office, open_twin_office, piece_of, table_json, three_slots, with_server,
+  Office, open_nordic_office, open_twin_office, piece_of, refusal, three_slots, with_server,
 }
 
 const mid_sized = Band { min: 500, max: 999 }
 const nordic_insurer = Description { industry: "insurance", region: "the Nordics", size: mid_sized }
 const norwegian_firm = Description { industry: "finance", region: "Norway", size: mid_sized }
 const norwegian_insurer = Description { industry: "insurance", region: "Norway", size: mid_sized }
-
-fn refusal(reply: Reply) -> Text { "{reply.status()} {reply.text_at("error")}" }
 
 test "a chosen description is previewed, approved and published" with scenarios {
   with_server(() => {
@@ -198,8 +196,8 @@ test "a customer with none to spare can have more pieces that rule nobody out" w
   with_server(() => {
     (office, rita) = open_nordic_office()
     first = piece_of(office.choose(office.draft("fjord", three_slots), nordic_insurer))
-    _ = first.approve(rita)
-    expect first.publish(office.editor).status() == 200 and first.withdraw(rita).status() == 200
+    office.release(rita, first)
+    expect first.withdraw(rita).status() == 200
     office.set_spare(2)
 
     second = office.approved(rita, `{region}`)
@@ -217,8 +215,7 @@ test "the options and their matches count what's already known" with scenarios {
     (office, rita) = open_nordic_office()
     broad = Description { ..nordic_insurer, industry: "finance" }
     first = piece_of(office.choose(office.draft("fjord", three_slots), broad))
-    _ = first.approve(rita)
-    expect first.publish(office.editor).status() == 200
+    office.release(rita, first)
     office.set_spare(1)
 
     (size, industry) = (office.draft("fjord", `{size}`), office.draft("fjord", `{industry}`))

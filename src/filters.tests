@@ -1,6 +1,6 @@
 import json
 import tasks
-import server/scenarios { Reply, TestClient, anonymous, kill, start, wait }
+import server/scenarios { Reply, TestClient, anonymous, kill, start }
 import ./companies { Company }
 import ./descriptions { Description }
 import ./samples { company, nordic_firm }
@@ -21,23 +21,6 @@ fn six_firms() -> List<Company> {
 
 const both_slots = `{industry}, {region}`
 
-// Takes a story with this title as far as its approval.
-fn Office.ready(self, representative: TestClient, title: Str, body: Str = both_slots) -> Piece {
-  customer = representative.get("/customers").text_at("customers.0.id")
-  draft = json.object().put("title", title).put("body", body).finish()
-  id = @marketer.post("/customers/{customer}/stories", draft).text_at("id")
-  piece = @preview("/stories/{id}")
-  expect piece.approve(representative).status() == 200
-  piece
-}
-
-fn Office.release(self, representative: TestClient, title: Str, body: Str = both_slots) -> Piece {
-  piece = @ready(representative, title, body)
-  expect piece.publish(@editor).status() == 200
-  wait(1s)
-  piece
-}
-
 // The stories A, C and E are about a Norwegian insurer, a Swedish bank and a Norwegian bank.
 data Library { office: Office, insurer: TestClient, story_e: Piece }
 
@@ -45,9 +28,9 @@ fn open_library() -> Library {
   office = open_office()
   office.supply(six_firms())
   insurer = office.add_customer("a", 2)
-  _ = office.release(insurer, "A")
-  _ = office.release(office.add_customer("c", 2), "C")
-  story_e = office.release(office.add_customer("e", 2), "E")
+  office.published(insurer, both_slots, title: "A")
+  office.published(office.add_customer("c", 2), both_slots, title: "C")
+  story_e = office.published(office.add_customer("e", 2), both_slots, title: "E")
   Library { office, insurer, story_e }
 }
 
@@ -129,7 +112,7 @@ test "a story that's withdrawn, or isn't published yet, comes under no filter" {
   with_server(() => {
     Library { office, insurer, story_e } = open_library()
     expect story_e.withdraw(office.editor).status() == 200
-    _ = office.ready(insurer, "A2")
+    _ = office.approved(insurer, both_slots, title: "A2")
     expect listed("region=Norway") == "A"
     expect listed("industry=banking") == "C"
   })
@@ -158,7 +141,7 @@ test "a story's labels are checked against the table at its publication, even as
   with_server(() => {
     office = open_office()
     office.supply(six_firms())
-    piece = office.ready(office.add_customer("a", 2), "A", `{region}`)
+    piece = office.approved(office.add_customer("a", 2), `{region}`, title: "A")
 
     // One Norwegian bank has closed, so the new table leaves three matches and not four.
     table = six_firms()[..5].map(row => Company { ..row, industry: [row.industry[0], "money"] })
@@ -180,7 +163,7 @@ test "a story's labels are checked against the table at its publication, even as
 test "a story isn't listed under a label that its description was broadened to hide" {
   with_server(() => {
     office = open_office()
-    _ = office.release(office.add_customer("fjord", 3), "F")
+    office.published(office.add_customer("fjord", 3), both_slots, title: "F")
     expect listed("industry=insurance&region=Europe") == "F"
     expect listed("industry=financial+services") == "F"
     expect listed("region=Norway") == "" and listed("region=the+Nordics") == ""
@@ -190,9 +173,9 @@ test "a story isn't listed under a label that its description was broadened to h
 test "a detail that's left unsaid is listed only as far as it goes without saying" {
   with_server(() => {
     Library { office, insurer, .. } = open_library()
-    _ = office.release(insurer, "None", "No slots")
-    _ = office.release(insurer, "Region", `{region}`)
-    _ = office.release(insurer, "Industry", `{industry}`)
+    office.published(insurer, "No slots", title: "None")
+    office.published(insurer, `{region}`, title: "Region")
+    office.published(insurer, `{industry}`, title: "Industry")
 
     // Every insurer is Norwegian, but not every Norwegian firm is an insurer.
     expect listed("industry=insurance") == "Industry A"
@@ -207,7 +190,7 @@ test "a story isn't listed more narrowly than the marketer chose" {
     office.supply(six_firms())
     (rita, path) = (office.add_customer("a", 2), office.draft("a", both_slots))
     piece = piece_of(office.choose(path, Description { industry: "finance", region: "Norway" }))
-    expect piece.approve(rita).status() == 200 and piece.publish(office.editor).status() == 200
+    office.release(rita, piece)
     expect listed("industry=finance&region=Norway") == "A story"
     expect listed("industry=insurance") == ""
     expect rita.get("/customers/a").int_at("matches") == 4
@@ -219,7 +202,7 @@ test "a broader label isn't listed if it would tell the customer from the other 
     office = open_office()
     mutual = Company { ..six_firms()[1], industry: ["insurance", "mutuals"] }
     office.supply([six_firms()[0], mutual] + six_firms()[2..])
-    _ = office.release(office.add_customer(each("a", "b"), 2), "A")
+    office.published(office.add_customer(each("a", "b"), 2), both_slots, title: "A")
     expect listed("industry=insurance&region=the+Nordics") == "A"
     expect listed("industry=finance") == "" and listed("industry=mutuals") == ""
   })
@@ -318,7 +301,7 @@ test "a customer shows the labels that count as known, even once a table has res
     (office, table) = (open_office(), [insurer("a", "Norway"), insurer("b", "Sweden")])
     office.supply(table)
     rita = office.add_customer("a", 2)
-    piece = office.ready(rita, "A", "No slots")
+    piece = office.approved(rita, "No slots", title: "A")
     expect rita.get("/customers/a").json_at("known_labels") == `{"industry":[],"region":[]}`
 
     expect piece.publish(office.editor).status() == 200

@@ -1,9 +1,9 @@
 // Each of these plays a scene twice, with one secret changed, and fails if any route sends an
 // outsider something different. That covers representatives' routes, cursors and refusals too.
-import server/scenarios { Reply, TestClient, anonymous }
+import server/scenarios { TestClient, anonymous }
 import server/two_worlds
 import ./samples { market, market_filters, shipping }
-import ./scenes { Office, draft_json, open_office, role_path, sign_up, table_json, with_server }
+import ./scenes { Office, draft_json, open_office, path_of, role_path, sign_up, with_server }
 
 with scenarios
 
@@ -21,18 +21,10 @@ test "outsiders can't tell that a story is waiting to be published" {
 
 const every_slot = `In {region}, with {size}, it saved {result:saved}%.`
 
-fn Office.release(self, representative: TestClient, path: Str) -> Reply {
-  piece = @preview(path)
-  expect piece.approve(representative).status() == 200
-  published = piece.publish(@editor)
-  expect published.status() == 200
-  published
-}
-
 // A reader, an account with no role, and the representative of Birch, which has a published story.
 fn Office.outsiders(self) -> List<TestClient> {
   rolf = @add_customer("birch", 3)
-  _ = @release(rolf, @draft("birch", `In {region}`))
+  @published(rolf, `In {region}`)
   [rolf, sign_up("sam"), anonymous()]
 }
 
@@ -44,8 +36,6 @@ fn try_changing(outsiders: [TestClient], story: Str) {
     _ = outsider.delete(story)
   }
 }
-
-fn path_of(story: Reply) -> Text { "/stories/{story.text_at("id")}" }
 
 test "outsiders can't tell a result's later digits, its name, or one that has no slot" {
   other = draft_json(every_slot)
@@ -64,7 +54,7 @@ test "outsiders can't tell a result's later digits, its name, or one that has no
       () => office.marketer.put(story, other),
     )
 
-    try_changing(outsiders, path_of(office.release(rita, story)))
+    try_changing(outsiders, path_of(office.release(rita, office.preview(story))))
   })
 }
 
@@ -83,7 +73,7 @@ test "outsiders can't tell the customer's name, or more of its row than was publ
       () => office.supply([other] + market()[1..]),
     )
 
-    try_changing(outsiders, path_of(office.release(rita, office.draft("fjord", every_slot))))
+    try_changing(outsiders, office.published(rita, every_slot).path)
     worlds.also_get(market_filters())
   })
 }
@@ -96,8 +86,8 @@ test "outsiders can't tell which of two customers a story is about" {
     story = worlds.secretly_either(
       owner: office.marketer,
       outsiders,
-      () => office.release(rita, office.draft("fjord", every_slot)),
-      () => office.release(tor, office.draft("troll", every_slot)),
+      () => office.release(rita, office.preview(office.draft("fjord", every_slot))),
+      () => office.release(tor, office.preview(office.draft("troll", every_slot))),
     )
 
     try_changing(outsiders, path_of(story))
@@ -124,13 +114,14 @@ test "outsiders who missed a story can't tell that it was withdrawn" {
   two_worlds.run(with_server, worlds => {
     office = open_office()
     (rita, outsiders) = (office.add_customer("fjord", 3), office.outsiders())
-    _ = office.release(rita, office.draft("fjord", "One"))
+    office.published(rita, "One")
     story = worlds.secretly(owner: office.marketer, outsiders, () => {
-      path = path_of(office.release(rita, office.draft("fjord", every_slot)))
-      rita.delete("{path}/publication")
+      piece = office.preview(office.draft("fjord", every_slot))
+      office.release(rita, piece)
+      piece.withdraw(rita)
     })
 
-    _ = office.release(rita, office.draft("fjord", "Two"))
+    office.published(rita, "Two")
     try_changing(outsiders, path_of(story))
     rita_role = role_path(rita)
     for outsider in outsiders { _ = outsider.delete(rita_role) }

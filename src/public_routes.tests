@@ -34,8 +34,7 @@ test "published stories are listed newest first, and link to those about the sam
     (rita, rolf) = (office.add_customer("fjord", 3), office.add_customer("birch", 3))
     (first, second) = (office.approved(rita, "One"), office.approved(rita, "Two"))
     _ = office.approved(rita, "Not published")
-    other = office.preview(office.draft("birch", "Three"))
-    _ = other.approve(rolf)
+    other = office.approved(rolf, "Three")
     for piece in [second, other, first] {
       expect piece.publish(office.editor).status() == 200
       wait(1m)

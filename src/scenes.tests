@@ -1,6 +1,6 @@
 // Helpers for the tests that run the real server on a simulated network, disk and clock.
 import json
-import server/scenarios { Reply, TestClient, anonymous, as_user }
+import server/scenarios { Reply, TestClient, anonymous, as_user, wait }
 import ./companies { Company, Labels, Name }
 import ./descriptions { Description }
 import ./main
@@ -91,22 +91,24 @@ pub fn Office.set_spare(self, spare: Int) {
 }
 
 // A draft with one result, which is called `saved`.
-pub fn draft_json(body: Str) -> Text {
+pub fn draft_json(body: Str, title: Str = "A story") -> Text {
   results = json.object().object("saved", json.object().put("value", 43.7))
-  json.object().put("title", "A story").put("body", body).object("results", results).finish()
+  json.object().put("title", title).put("body", body).object("results", results).finish()
 }
 
 // Saves a draft, and returns the story's path.
-pub fn Office.draft(self, customer: Str, body: Str) -> Text {
-  "/stories/{@marketer.post("/customers/{customer}/stories", draft_json(body)).text_at("id")}"
+pub fn Office.draft(self, customer: Str, body: Str, title: Str = "A story") -> Text {
+  path_of(@marketer.post("/customers/{customer}/stories", draft_json(body, title)))
 }
+
+pub fn path_of(story: Reply) -> Text { "/stories/{story.text_at("id")}" }
 
 // A story's path, and a request body that names its preview.
 pub data Piece { path: Text, preview: Text }
 
 pub fn piece_of(story: Reply) -> Piece {
   preview = json.object().put("preview", story.text_at("preview.id")).finish()
-  Piece { path: "/stories/{story.text_at("id")}", preview }
+  Piece { path: path_of(story), preview }
 }
 
 pub fn Office.preview(self, path: Str) -> Piece { piece_of(@marketer.post("{path}/preview", "")) }
@@ -119,9 +121,38 @@ pub fn Piece.approve(self, by: TestClient) -> Reply { by.post("{@path}/approval"
 pub fn Piece.publish(self, by: TestClient) -> Reply { by.post("{@path}/publication", @preview) }
 pub fn Piece.withdraw(self, by: TestClient) -> Reply { by.delete("{@path}/publication") }
 
-// Takes a story about Fjord as far as its approval.
-pub fn Office.approved(self, representative: TestClient, body: Str) -> Piece {
-  piece = @preview(@draft("fjord", body))
+// Takes a new story about the representative's customer as far as its approval.
+pub fn Office.approved(
+  self,
+  representative: TestClient,
+  body: Str,
+  title: Str = "A story",
+) -> Piece {
+  customer = representative.get("/customers").text_at("customers.0.id")
+  piece = @preview(@draft(customer, body, title))
   expect piece.approve(representative).status() == 200
   piece
 }
+
+// The same, as far as its publication. Then a second passes, so that the next story is newer.
+pub fn Office.published(
+  self,
+  representative: TestClient,
+  body: Str,
+  title: Str = "A story",
+) -> ignorable Piece {
+  piece = @approved(representative, body, title)
+  expect piece.publish(@editor).status() == 200
+  wait(1s)
+  piece
+}
+
+// Has a preview approved and published, and returns the reply to its publication.
+pub fn Office.release(self, representative: TestClient, piece: Piece) -> ignorable Reply {
+  expect piece.approve(representative).status() == 200
+  reply = piece.publish(@editor)
+  expect reply.status() == 200
+  reply
+}
+
+pub fn refusal(reply: Reply) -> Text { "{reply.status()} {reply.text_at("error")}" }

@@ -1,11 +1,9 @@
-import json
 import tasks
 import server/scenarios
 import ./companies { Labels, Name }
 import ./samples { market }
 import ./scenes {
-  draft_json, open_nordic_office, open_office, open_twin_office, table_json, three_slots,
-  with_server,
+  draft_json, open_nordic_office, open_office, open_twin_office, refusal, three_slots, with_server,
 }
 
 with scenarios
@@ -99,8 +97,7 @@ fn expect_refused(name: Name, body: Str, region: Labels = ["Nordic"]) {
   with_server(() => {
     (office, _) = open_twin_office(name, region: region)
     story = office.draft("fjord", body)
-    reply = office.marketer.post("{story}/preview", "")
-    expect reply.status() == 409 and reply.text_at("error") == "names_customer"
+    expect refusal(office.marketer.post("{story}/preview", "")) == "409 names_customer"
     expect office.marketer.get(story).text_at("status") == "draft"
   })
 }
@@ -183,11 +180,7 @@ test "the words on either side of a slot don't make a name, and nor do the title
 
   with_server(() => {
     (office, rita) = open_twin_office("First Bank")
-    story = office.draft("fjord", "To be revised")
-    _ = office.marketer.put(story, json.object().put("title", title).put("body", body).finish())
-    piece = office.preview(story)
-    expect piece.approve(rita).status() == 200
-    expect piece.publish(office.editor).text_at("preview.body")
+    expect office.approved(rita, body, title).publish(office.editor).text_at("preview.body")
       == body.replace(`{region}`, "Nordic")
   })
 }
