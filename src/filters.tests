@@ -1,23 +1,14 @@
-import json
-import tasks
-import server/scenarios { Reply, TestClient, anonymous, kill, start }
-import ./companies { Company }
-import ./descriptions { Description }
-import ./samples { company, nordic_firm }
-import ./scenes { Office, Piece, open_office, piece_of, table_json, with_server }
+import server/scenarios { TestClient, kill, start }
+import ./companies { Company, Labels }
+import ./drafts { Wording }
+import ./paging { PageSize, Paging }
+import ./public_routes { headlines }
+import ./samples { company, nordic_finance, published, release_at, six_firms }
+import ./scenes { Office, Piece, browse, listed, open_office, piece_of, titles, with_server }
+import ./state { State, empty_state }
+import ./stories { Story }
 
 with scenarios
-
-fn six_firms() -> List<Company> {
-  [
-    nordic_firm("a", "insurance", "Norway"),
-    nordic_firm("b", "insurance", "Norway"),
-    nordic_firm("c", "banking", "Sweden"),
-    nordic_firm("d", "banking", "Sweden"),
-    nordic_firm("e", "banking", "Norway"),
-    nordic_firm("f", "banking", "Norway"),
-  ]
-}
 
 const both_slots = `{industry}, {region}`
 
@@ -32,20 +23,6 @@ fn open_library() -> Library {
   office.published(office.add_customer("c", 2), both_slots, title: "C")
   story_e = office.published(office.add_customer("e", 2), both_slots, title: "E")
   Library { office, insurer, story_e }
-}
-
-fn browse(query: Str) -> Reply { anonymous().get("/published?{query}") }
-
-fn titles(page: Reply) -> Text {
-  expect page.status() == 200
-  List.filled_by(page.int_at("stories.size"), i => page.text_at("stories.{i}.title")).join(" ")
-}
-
-// The titles on a page that has to be the last.
-fn listed(query: Str) -> Text {
-  page = browse(query)
-  expect page.json_at("next") == "null"
-  titles(page)
 }
 
 test "a filter gives the stories that come under it, newest first, and two give those under both" {
@@ -137,27 +114,6 @@ test "a new table moves no story, even if it leaves the customer out, and nor do
   })
 }
 
-test "a story's labels are checked against the table at its publication, even as a new one arrives" {
-  with_server(() => {
-    office = open_office()
-    office.supply(six_firms())
-    piece = office.approved(office.add_customer("a", 2), `{region}`, title: "A")
-
-    // One Norwegian bank has closed, so the new table leaves three matches and not four.
-    table = six_firms()[..5].map(row => Company { ..row, industry: [row.industry[0], "money"] })
-    replies = simulate(only: [], () => tasks.map_index(2, i => {
-      if i == 0 { piece.publish(office.editor) } else { office.supply(table) }
-    }))
-
-    expect replies[1].status() == 200
-    expect (
-      replies[0].int_at("preview.matches"),
-      listed("industry=finance"),
-      listed("industry=money"),
-    ) is (4, "A", "") | (3, "", "")
-  })
-}
-
 // ## Labels that would say more than the story does
 
 test "a story isn't listed under a label that its description was broadened to hide" {
@@ -208,112 +164,131 @@ test "a broader label isn't listed if it would tell the customer from the other 
   })
 }
 
-// ## A table that changes between the preview and the release
+// ## Old data
 
-fn insurer(id: Str, country: Str) -> Company {
-  company(id, ["insurance"], [country, "the Nordics"], 100)
+fn titles_in(state: State, filter: Filter) -> List<Text> {
+  headlines(state, filter, Paging {}).stories.map(headline => headline.title)
 }
 
-fn two_norwegians() -> List<Company> { [insurer("a", "Norway"), insurer("b", "Norway")] }
-fn with_a_swede() -> List<Company> { two_norwegians() + [insurer("c", "Sweden")] }
+// Such a release is read with the default for `implied`, as these have.
+test "a story from before there were filters comes under just the labels in its description" {
+  var state = empty_state()
+  state.put_table(Frozen.of(nordic_finance()))
+  for at, (title, industry, region) in [
+    ("A", "insurance", "Norway"),
+    ("C", "banking", "Sweden"),
+    ("E", "banking", "Norway"),
+  ] {
+    release = release_at(at, Description { industry, region }, Wording { title, body: "Words" })
+    state.add_story(title, published(release))
+  }
 
-// Has "A firm in the Nordics." approved under `table`, and returns the representative too.
-fn Office.approved_as_nordic(self, table: [Company]) -> (Piece, TestClient) {
-  @supply(table)
-  (rita, path) = (@add_customer("a", 2), @draft("a", `A firm in {region}.`))
-  piece = piece_of(@choose(path, Description { region: "the Nordics" }))
-  expect piece.approve(rita).status() == 200
-  (piece, rita)
+  expect titles_in(state, Filter { industry: "banking" }) == ["E", "C"]
+  expect titles_in(state, Filter { industry: "finance" }).is_empty()
 }
 
-test "a story doesn't come under a label that only a later table implies" {
-  with_server(() => {
-    office = open_office()
-    (piece, _) = office.approved_as_nordic(with_a_swede())
-    office.supply(two_norwegians())
-    expect piece.publish(office.editor).status() == 200
-    expect listed("region=the%20Nordics") == "A story" and listed("industry=insurance") == "A story"
-    expect listed("region=Norway") == ""
-  })
+// ## A slow model
+
+// With so few, and the same under both headings, rows often share some labels and not others.
+type Word = x | y | z
+type Few = Int where 0 <= it <= 2
+data Words { first: Word, second: Word?, third: Word? }
+data Row { industry: Words, region: Words }
+
+fn Word.label(self) -> Label { "{self}" }
+
+fn Words.labels(self) -> Labels {
+  [some(@first), @second, @third].filter_map(word => word.map(it => it.label()))
 }
 
-fn regions_at(reply: Reply, field: Str) -> List<Text> {
-  expect reply.json_at("{field}.industry") == `["insurance"]`
-  json.decode<List<Text>>(reply.json_at("{field}.region")).sorted()
+// A story about the row `own`, which was in the table at its preview and the one at its release.
+data Sketch {
+  own: Row,
+  others_at_preview: [Row?; 3],
+  others_at_release: [Row?; 3],
+  gives_industry: Bool,
+  gives_region: Bool,
+  second: Few,   // Stories are often published at the same moment.
+  is_old: Bool,  // Its preview is from before previews had labels.
+  is_withdrawn: Bool,
 }
 
-fn regions(story: Reply) -> List<Text> { regions_at(story, "preview.labels") }
+fn Sketch.table(self, others: [Row?]) -> List<Company> {
+  rows = [@own] + others.filter_map(row => row)
+  rows.map(row => company("any", row.industry.labels(), row.region.labels(), 100))
+}
 
-test "a story comes under the labels that both tables imply, and its preview shows them" {
-  both: List<Text> = ["Norway", "the Nordics"]
-  tables = [(two_norwegians(), both), (with_a_swede(), copy both[1..])]
-  ((first, shown), (second, shared)) = (each(tables), each(tables))
-  with_server(() => {
-    office = open_office()
-    (piece, rita) = office.approved_as_nordic(first)
-    expect regions(rita.get(piece.path)) == shown
-    office.supply(second)
-    kill()
-    start([])
-    expect regions(rita.get(piece.path)) == shown
+fn Sketch.description(self) -> Description {
+  Description {
+    industry: if @gives_industry { @own.industry.first.label() } else { none },
+    region: if @gives_region { @own.region.first.label() } else { none },
+  }
+}
 
-    kept = shown.filter(label => shared.has(label))
-    expect regions(piece.publish(office.editor)) == kept
-    for label in both {
-      expect listed("region={label.percent_encode()}")
-        == if kept.has(label) { "A story" } else { "" }
+fn Sketch.story(self) -> Story {
+  var release = release_at(@second, @description(), Wording { title: "A story", body: "Words" })
+  if not @is_old {
+    release.approval.preview.implied = @description().implied(@table(@others_at_preview))
+  }
+
+  release.implied =
+    @description().still_implied(@table(@others_at_release), release.approval.preview.implied)
+  if @is_withdrawn {
+    Story { ..published(release), stage: :withdrawn(release) }
+  } else {
+    published(release)
+  }
+}
+
+fn has_labels(row: Company, industry: Label?, region: Label?) -> Bool {
+  (industry is none or row.industry.any(label => label == industry))
+    and (region is none or row.region.any(label => label == region))
+}
+
+fn Sketch.comes_under(self, filter: Filter) -> Bool {
+  said = @description()
+  if @is_old {
+    return (filter.industry is none or filter.industry == said.industry)
+      and (filter.region is none or filter.region == said.region)
+  }
+
+  rows = @table(@others_at_preview) + @table(@others_at_release)
+  matches = rows.filter(row => has_labels(row, said.industry, said.region))
+  matches.all(row => has_labels(row, filter.industry, filter.region))
+}
+
+// The ids on all of a list's pages. Only the last may be short, and only the first may be empty.
+fn read_all(state: State, filter: Filter, limit: PageSize) -> List<Text> {
+  var ids = List<Text>(), from = ""
+  loop {
+    page = headlines(state, filter, Paging { from, limit })
+    expect from == "" or not page.stories.is_empty()
+    expect page.stories.size == limit or (page.stories.size < limit and page.next is none)
+    ids += page.stories.map(headline => headline.id)
+    from = page.next else return ids
+  }
+}
+
+test "each filter's pages give the model's part of the whole list" (
+  sketches: List<Sketch>,
+  extra: Few,
+) {
+  var state = empty_state(), by_id = Map<Text, Sketch>()
+  for at, sketch in sketches {
+    state.add_story("{at}", sketch.story())
+    by_id["{at}"] = sketch
+  }
+
+  whole = read_all(state, Filter {}, 200)
+  shown =
+    by_id.filter_map((id, sketch) => if sketch.is_withdrawn { none } else { (sketch.second, id) })
+  expect whole == shown.sorted().reversed().map(((_, id)) => id)
+
+  labels: List<Label?> = [none, "x", "y", "z"]
+  for industry in labels {
+    for region in labels {
+      filter = Filter { industry, region }
+      expect read_all(state, filter, 1 + extra) == whole.filter(id => by_id[id].comes_under(filter))
     }
-
-    // Only those count as released, so the Swede is a match unless "Norway" is among them.
-    office.supply(with_a_swede())
-    expect rita.get("/customers/a").int_at("matches") == if kept.has("Norway") { 2 } else { 3 }
-    expect regions(piece.withdraw(rita)) == kept
-    expect regions_at(rita.get("/customers/a"), "known_labels") == kept
-  })
-}
-
-test "a preview's description and labels are from one table, even as a new one arrives" {
-  with_server(() => {
-    office = open_office()
-    office.supply(two_norwegians())
-    _ = office.add_customer("a", 2)
-    story = office.draft("a", `{region}`)
-
-    // The insurers have moved, and the only Norwegian firm is a bank.
-    table = [insurer("a", "Sweden"), insurer("b", "Sweden"), six_firms()[4]]
-    replies = simulate(only: [], () => tasks.map_index(2, i => {
-      if i == 0 { return office.marketer.post("{story}/preview", "") }
-      office.supply(table)
-    }))
-
-    expect replies[1].status() == 200
-    expect regions(replies[0]) == [replies[0].text_at("preview.body"), "the Nordics"]
-  })
-}
-
-fn expect_respelled(customer: Reply) {
-  expect customer.json_at("known") == `[{}]` and customer.int_at("matches") == 0
-  expect customer.json_at("known_labels") == `{"industry":["insurance"],"region":["the Nordics"]}`
-}
-
-test "a customer shows the labels that count as known, even once a table has respelled them" {
-  with_server(() => {
-    (office, table) = (open_office(), [insurer("a", "Norway"), insurer("b", "Sweden")])
-    office.supply(table)
-    rita = office.add_customer("a", 2)
-    piece = office.approved(rita, "No slots", title: "A")
-    expect rita.get("/customers/a").json_at("known_labels") == `{"industry":[],"region":[]}`
-
-    expect piece.publish(office.editor).status() == 200
-    office.supply(table.map(row => Company { ..row, region: [row.region[0], "Nordics"] }))
-    expect_respelled(office.marketer.get("/customers/a"))
-
-    expect piece.withdraw(rita).status() == 200
-    kill()
-    start([])
-    expect_respelled(office.marketer.get("/customers/a"))
-
-    office.supply(table)
-    expect rita.get("/customers/a").int_at("matches") == 2
-  })
+  }
 }

@@ -1,6 +1,11 @@
 import json
 import server/scenarios { anonymous, kill, start, wait }
+import ./descriptions { Description }
+import ./drafts { Wording }
+import ./samples { published, release_at }
 import ./scenes { Piece, open_office, with_server }
+import ./state { empty_state }
+import ./stories { Story }
 
 with scenarios
 
@@ -53,4 +58,28 @@ test "published stories are listed newest first, and link to those about the sam
     expect reader.get("/published/{first.id()}").json_at("linked") == "[]"
     expect reader.get("/published").int_at("stories.size") == 2
   })
+}
+
+test "a page is full however long its stories are" {
+  wording = Wording { title: "t".repeat(3_000), body: "b".repeat(500_000) }
+  var state = empty_state()
+  for i in 0..201 {
+    state.add_story("{i}", published(release_at(i, Description { region: "Norway" }, wording)))
+  }
+
+  page = headlines(state, each(Filter { region: "Norway" }, Filter {}), Paging { limit: 200 })
+  expect page.stories.size == 200 and page.next is not none
+}
+
+test "no story is repeated or skipped when others come and go between two pages" {
+  (said, wording) = (Description { region: "Norway" }, Wording { title: "A story", body: "Words" })
+  (filter, release) = (Filter { region: "Norway" }, release_at(0, said, wording))
+  var state = empty_state()
+  for id in ["a", "b", "c"] { state.add_story(id, published(release)) }
+
+  first = headlines(state, filter, Paging { limit: 1 })
+  state.put_story("c", Story { ..published(release), stage: :withdrawn(release) })
+  state.add_story("d", published(release_at(1, said, wording)))
+  rest = headlines(state, filter, Paging { from: first.next else panic("there are three") })
+  expect (first.stories + rest.stories).map(headline => headline.id) == ["c", "b", "a"]
 }

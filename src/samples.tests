@@ -1,5 +1,8 @@
-// The sample tables. Most tests use `market`.
+// The sample tables and stories. Most tests use `market`.
 import ./companies { Company, Headcount, Labels, Name }
+import ./descriptions { Description }
+import ./drafts { Draft, Wording }
+import ./stories { Approval, Preview, Release, Story }
 
 pub const insurance: Labels = ["insurance", "financial services"]
 pub const banking: Labels = ["banking", "financial services"]
@@ -46,6 +49,18 @@ pub fn nordic_finance() -> List<Company> {
   ]
 }
 
+// Two Norwegian insurers, two Swedish banks and two Norwegian banks.
+pub fn six_firms() -> List<Company> {
+  [
+    nordic_firm("a", "insurance", "Norway"),
+    nordic_firm("b", "insurance", "Norway"),
+    nordic_firm("c", "banking", "Sweden"),
+    nordic_firm("d", "banking", "Sweden"),
+    nordic_firm("e", "banking", "Norway"),
+    nordic_firm("f", "banking", "Norway"),
+  ]
+}
+
 pub fn nordic_firm(id: Str, industry: Str, country: Str, staff: Headcount = 100) -> Company {
   company(id, [industry, "finance"], [country, "the Nordics"], staff)
 }
@@ -53,4 +68,17 @@ pub fn nordic_firm(id: Str, industry: Str, country: Str, staff: Headcount = 100)
 // The same table, with another name for Fjord.
 pub fn with_fjord_named(name: Name, table: [Company]) -> List<Company> {
   table.map(row => if row.id == "fjord" { Company { ..row, name } } else { row })
+}
+
+// ## Stories to put straight into a State
+
+// A release as it's stored, which was made `second` seconds into 1970.
+pub fn release_at(second: Int, take description: Description, take wording: Wording) -> Release {
+  approval = Approval { preview: Preview { id: "p", description, wording }, by: "rita" }
+  Release { approval, by: "ed", at: Moment.from_seconds(second), matches: 2, minimum: 2 }
+}
+
+pub fn published(take release: Release) -> Story {
+  draft = Draft { title: "A story", body: `{industry}, {region}` }
+  Story { customer: "fjord", draft, stage: :published(release) }
 }

@@ -156,3 +156,19 @@ pub fn Office.release(self, representative: TestClient, piece: Piece) -> ignorab
 }
 
 pub fn refusal(reply: Reply) -> Text { "{reply.status()} {reply.text_at("error")}" }
+
+// ## Reading the public list
+
+pub fn browse(query: Str) -> Reply { anonymous().get("/published?{query}") }
+
+pub fn titles(page: Reply) -> Text {
+  expect page.status() == 200
+  List.filled_by(page.int_at("stories.size"), i => page.text_at("stories.{i}.title")).join(" ")
+}
+
+// The titles on a page that has to be the last.
+pub fn listed(query: Str) -> Text {
+  page = browse(query)
+  expect page.json_at("next") == "null"
+  titles(page)
+}

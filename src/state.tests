@@ -5,6 +5,9 @@ import ./drafts { Draft, Wording }
 import ./samples { market }
 import ./stories { Preview, Stage }
 
+// For other modules' tests, which can't build a State.
+pub fn empty_state() -> State { State {} }
+
 // Returns the name of a rule that refuses this edit by `user_id`, or none if it's allowed.
 fn refusal(before: State, user_id: Str, make_edit: fn(edit State)) -> Text? {
   level = if user_id == "admin" { admin_level } else { 0 }
