@@ -1,58 +1,17 @@
 #!/usr/bin/env python3
-"""Takes the largest table, draft and history that the limits allow through the built server.
-
-It's run in an empty folder, with the program's path in PROGRAM and a free port in PORT.
-"""
+"""Takes the largest table, draft and history that the limits allow through the built server."""
 import collections
-import http.client
 import itertools
-import json
-import os
-import subprocess
-import time
 import urllib.parse
+
+from server import ADMIN, appoint, call, running, slowest
 
 COMPANIES, CUSTOMERS, STORIES = 20_000, 10_000, 500
 RUNGS = [1, 10, 50, 100, 250, 500, 1_000, 2_500, 5_000, 10_000, 25_000, 50_000, 100_000]
-ADMIN = {"name": "admin", "password": "the admin's password"}
 
 # The longest labels, which differ only at their ends, are the slowest to compare.
 INDUSTRIES = [f"industry {i}".rjust(80, "x") for i in range(6)]
 REGIONS = [f"region {i}".rjust(80, "x") for i in range(6)]
-slowest = {}
-
-
-def start():
-    admin = {"ADMIN_NAME": ADMIN["name"], "ADMIN_PASSWORD": ADMIN["password"]}
-    with open("server.log", "a") as log:
-        server = subprocess.Popen(
-            [os.environ["PROGRAM"]], env=os.environ | admin, stdout=subprocess.PIPE, stderr=log
-        )
-    assert server.stdout.readline(), "the server didn't start"
-    return server
-
-
-def call(who, method, route, body=None, at="", status=(200, 201)):
-    headers = {"Content-Type": "application/json"}
-    if who:
-        headers["Authorization"] = f"Bearer {who['token']}"
-    sent = None if body is None else json.dumps(body)
-    connection = http.client.HTTPConnection("127.0.0.1", int(os.environ["PORT"]), timeout=60)
-    began = time.monotonic()
-    connection.request(method, route.format(at), sent, headers)
-    reply = connection.getresponse()
-    text = reply.read()
-    name = f"{method} {route}"
-    slowest[name] = max(slowest.get(name, 0), time.monotonic() - began)
-    connection.close()
-    assert reply.status in status, f"{name}: {reply.status} {text[:300]}"
-    return json.loads(text)
-
-
-def appoint(admin, name, role):
-    person = call(None, "POST", "/join", {"name": name, "password": "a long password"})
-    call(admin, "PUT", "/people/{}/role", {"role": role}, at=person["id"])
-    return person
 
 
 def company(number, industry=INDUSTRIES, region=REGIONS, staff=1_500, name="Company"):
@@ -182,12 +141,7 @@ def exercise():
     return story
 
 
-server = start()
-try:
-    story = exercise()
-    server.kill()
-    server.wait()
-    server = start()
+def read_back(story):
     article = call(None, "GET", "/published/{}", at=story["id"])
     assert article["body"] == story["preview"]["body"] and len(article["linked"]) == STORIES - 1
 
@@ -198,8 +152,13 @@ try:
         assert browse(industry=industry, region=region) == whole
     assert browse(industry=INDUSTRIES[5]) == browse(region=REGIONS[5]) == whole
     assert browse(industry=REGIONS[0]) == []
+
+
+try:
+    with running():
+        story = exercise()
+    with running():
+        read_back(story)
 finally:
-    server.kill()
-    server.wait()
     for name, seconds in slowest.items():
         print(f"{seconds * 1000:6.0f} ms  {name}")
