@@ -2,7 +2,7 @@ import json
 import server/scenarios { anonymous }
 import ./companies { Label, Labels }
 import ./descriptions { Band }
-import ./samples { company, nordic_finance, with_fjord_named }
+import ./samples { company, nordic_finance, twins, with_fjord_named }
 import ./scenes {
   Office, open_nordic_office, open_twin_office, piece_of, refusal, three_slots, with_server,
 }
@@ -276,6 +276,42 @@ test "a label isn't picked if the customer's name is one of its words" with scen
     story = office.draft("fjord", `A firm in {industry}.`)
     expect office.marketer.post("{story}/preview", "").text_at("preview.body")
       == "A firm in software."
+  })
+}
+
+test "a label stays out of a story once the customer has had it as a name" with scenarios {
+  with_server(() => {
+    region: Labels = ["Zurich", "Switzerland"]
+    (office, rita) = open_twin_office("Alpine", region: region)
+    piece = office.approved(rita, `An insurer in {region}.`)
+    expect rita.get(piece.path).text_at("preview.body") == "An insurer in Zurich."
+    for name in ["Zurich", "Alpine"] {
+      office.supply(twins(name, region: region))
+      expect refusal(piece.publish(office.editor)) == "409 names_customer"
+    }
+
+    expect office.has_one_option(piece.path, Description { region: "Switzerland" }, 2)
+    expect office.marketer.post("{piece.path}/preview", "").text_at("preview.body")
+      == "An insurer in Switzerland."
+  })
+}
+
+test "a label with the customer's name is refused even if the prose would hide it" with scenarios {
+  with_server(() => {
+    (office, _) = open_twin_office("Zurich", region: ["Zurich", "Switzerland"])
+    story = office.draft("fjord", `{region}ers`)
+    expect refusal(office.choose(story, Description { region: "Zurich" })) == "409 names_customer"
+    expect office.marketer.post("{story}/preview", "").text_at("preview.body") == "Switzerlanders"
+  })
+}
+
+test "an option is refused at the preview if the service's own words are the name" with scenarios {
+  with_server(() => {
+    (office, _) = open_twin_office("Staff")
+    story = office.draft("fjord", `A firm with {size}.`)
+    expect office.has_one_option(story, Description { size: Band { min: 100, max: 249 } }, 2)
+    expect refusal(office.marketer.post("{story}/preview", "")) == "409 names_customer"
+    expect refusal(office.choose(story, Description {})) == "409 names_customer"
   })
 }
 

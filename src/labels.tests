@@ -5,7 +5,7 @@ import server/scenarios { Reply, TestClient, kill, start }
 import ./companies { Company }
 import ./descriptions { Description }
 import ./samples { company, six_firms }
-import ./scenes { Office, Piece, listed, open_office, piece_of, with_server }
+import ./scenes { Office, Piece, listed, open_office, open_twin_office, piece_of, with_server }
 
 with scenarios
 
@@ -139,5 +139,21 @@ test "a customer shows the labels that count as known, even once a table has res
 
     office.supply(table)
     expect rita.get("/customers/a").int_at("matches") == 2
+  })
+}
+
+test "labels are listed with those that were printed first, and then as the table had them" {
+  with_server(() => {
+    (office, rita) =
+      open_twin_office("Alpine", ["life", "insurance", "finance"], ["Oslo", "Norway"])
+    for (industry, shown, known) in [
+      ("finance", `["finance","life","insurance"]`, `["finance","life","insurance"]`),
+      ("insurance", `["insurance","life","finance"]`, `["finance","insurance","life"]`),
+    ] {
+      preview = office.choose(office.draft("fjord", `{industry}`), Description { industry })
+      expect preview.json_at("preview.labels.industry") == shown
+      expect office.release(rita, piece_of(preview)).json_at("preview.labels.industry") == shown
+      expect rita.get("/customers/fjord").json_at("known_labels.industry") == known
+    }
   })
 }

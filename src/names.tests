@@ -59,6 +59,9 @@ expect has_name("O2 saved money", ["O₂"]) and has_name("O₂ saved money", ["O
 expect has_name("Polaris saved money", ["Polaris™"])
 expect has_name("ABC saved money", ["ⒶⒷⒸ"]) and not has_name("A firm", ["ⒶⒷⒸ"])
 
+// An accepted limit: a sign with a combining accent on it isn't read as the accented letter.
+expect not has_name("Ⓐ\u{30a}s Life", ["Ås Life"])
+
 // Each row has the ways to write one word.
 const spellings: List<List<Text>> = [
   ["Fjord", "FJORD", "Ｆｊｏｒｄ"],

@@ -1,10 +1,10 @@
 import tasks
-import server/scenarios { kill, start }
+import server/scenarios { anonymous, kill, start }
 import ./companies { Company, Labels }
-import ./samples { market, with_fjord_named }
+import ./samples { market, twins, with_fjord_named }
 import ./scenes {
-  Piece, draft_json, editor_role, open_nordic_office, open_office, role_path, table_json,
-  three_slots, with_server,
+  Piece, appoint, draft_json, editor_role, open_nordic_office, open_office, open_twin_office,
+  refusal, representative_role, role_path, three_slots, with_server,
 }
 
 with scenarios
@@ -85,6 +85,20 @@ test "an approval lapses when its giver no longer represents the customer" {
   })
 }
 
+test "a second approval replaces the first, even if its giver then loses the role" {
+  with_server(() => {
+    (office, rita) = open_twin_office("Alpine")
+    second = appoint(office.admin, "rolf", representative_role("fjord"))
+    piece = office.approved(rita, `In {region}`)
+    expect piece.approve(second).status() == 200
+    expect office.admin.put(role_path(second), editor_role).status() == 200
+
+    expect rita.get(piece.path).text_at("status") == "approved"
+    expect refusal(piece.publish(office.editor)) == "409 not_approved"
+    office.release(rita, piece)
+  })
+}
+
 test "of two pieces that are only safe apart, one is published and the other is broadened" {
   with_server(() => {
     office = open_office()
@@ -111,13 +125,13 @@ test "a release goes by the table and the agreed number as they are then" {
     office = open_office()
     rita = office.add_customer("fjord", 3)
     piece = office.approved(rita, `{region}`)
-    for (table, refusal) in [
+    for (table, code) in [
       (copy market()[..4], "too_few_matches"),
       (copy market()[1..], "not_in_table"),
       (market_with_move("fjord", ["Peru"]), "no_longer_true"),
     ] {
       office.supply(table)
-      expect piece.publish(office.editor).text_at("error") == refusal
+      expect piece.publish(office.editor).text_at("error") == code
     }
 
     office.supply(market())
@@ -125,6 +139,23 @@ test "a release goes by the table and the agreed number as they are then" {
     expect piece.publish(office.editor).text_at("error") == "too_few_matches"
     _ = rita.put("/customers/fjord/minimum", `{"minimum_matches":3}`)
     expect piece.publish(office.editor).status() == 200
+  })
+}
+
+test "a customer that has outgrown an earlier piece gets one that's true of it now" {
+  with_server(() => {
+    (office, rita) = open_twin_office("Alpine")
+    var table = twins("Alpine")
+    table.push(Company { ..table[1], id: "third", name: "Third" })
+    office.supply(table)
+    expect rita.get(office.published(rita, `{size}`).path).text_at("preview.body")
+      == "100 to 249 staff"
+
+    table[0].staff = 300
+    office.supply(table)
+    second = rita.get(office.published(rita, `{size}`).path)
+    expect second.text_at("preview.body") == "100 to 499 staff"
+      and second.int_at("preview.matches") == 2
   })
 }
 
@@ -199,6 +230,21 @@ test "a story isn't published if the customer has since taken a name that's in i
     office.supply(with_fjord_named("Polaris", market()))
     expect named.publish(office.editor).text_at("error") == "names_customer"
     expect other.publish(office.editor).status() == 200
+  })
+}
+
+test "a story stays up if the customer later takes a name that's in it" {
+  with_server(() => {
+    (office, rita) = open_twin_office("Alpine")
+    body = "Project Polaris cut costs."
+    page = office.published(rita, body).path.replace("stories", "published")
+    before = anonymous().get(page)
+    expect before.text_at("body") == body
+
+    office.supply(twins("Polaris"))
+    expect anonymous().get(page).body == before.body
+    again = office.draft("fjord", body)
+    expect refusal(office.marketer.post("{again}/preview", "")) == "409 names_customer"
   })
 }
 

@@ -65,6 +65,16 @@ pub fn nordic_firm(id: Str, industry: Str, country: Str, staff: Headcount = 100)
   company(id, [industry, "finance"], [country, "the Nordics"], staff)
 }
 
+// Fjord, under this name, and a company that's just like it.
+pub fn twins(
+  name: Name,
+  industry: Labels = ["insurance"],
+  region: Labels = ["Nordic"],
+) -> List<Company> {
+  twin = company("twin", industry, region, 100)
+  [Company { ..twin, id: "fjord", name }, twin]
+}
+
 // The same table, with another name for Fjord.
 pub fn with_fjord_named(name: Name, table: [Company]) -> List<Company> {
   table.map(row => if row.id == "fjord" { Company { ..row, name } } else { row })

@@ -4,7 +4,7 @@ import server/scenarios { Reply, TestClient, anonymous, as_user, wait }
 import ./companies { Company, Labels, Name }
 import ./descriptions { Description }
 import ./main
-import ./samples { company, market, nordic_finance }
+import ./samples { market, nordic_finance, twins }
 
 pub fn with_server(scene: fn()) {
   scenarios.run(main.main, settings: ["ADMIN_NAME=admin", "ADMIN_PASSWORD=admin password"], scene)
@@ -69,15 +69,14 @@ pub fn open_nordic_office() -> (Office, TestClient) {
   (office, rita)
 }
 
-// An office whose table has just Fjord, under this name, and a company that's like it. Fjord has
-// agreed to 2, and this returns its representative too.
+// An office with the table of `twins`, and the representative of Fjord, which has agreed to 2.
 pub fn open_twin_office(
   name: Name,
   industry: Labels = ["insurance"],
   region: Labels = ["Nordic"],
 ) -> (Office, TestClient) {
-  (office, twin) = (open_office(), company("twin", industry, region, 100))
-  office.supply([Company { ..twin, id: "fjord", name }, twin])
+  office = open_office()
+  office.supply(twins(name, industry, region))
   rita = office.add_customer("fjord", 2)
   (office, rita)
 }

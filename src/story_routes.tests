@@ -135,6 +135,8 @@ test "there's no preview with the customer's name in it, however that's punctuat
     ("Cooperative Trust", "Co-operative Trust cut its costs."),
     ("Fjord Mutual A/S", "Fjord Mutual AS cut its costs."),
     ("O₂ Life", "O2 Life™"),
+    ("O₂", "O saved time."),
+    ("3M", "3 M saved time."),
     ("O'Brien Life", "O\u{2bc}Brien Life"),
     ("Elm Life", "El\u{ad}m\u{200b}Life"),
     ("Shell", "She'll be pleased."),
@@ -158,6 +160,13 @@ test "there's no preview with the customer's name in it, even if that touches a 
   expect_refused(name, body)
 }
 
+fn expect_published(name: Name, body: Str) {
+  with_server(() => {
+    (office, rita) = open_twin_office(name)
+    expect office.approved(rita, body).publish(office.editor).text_at("preview.body") == body
+  })
+}
+
 test "a story is published if the name's letters are only inside a word, or spread over several" {
   (name, body) = each<(Name, Text)>(
     ("Elm", "Helmets were issued."),
@@ -166,10 +175,14 @@ test "a story is published if the name's letters are only inside a word, or spre
     ("TCL", "TCLX的成本下降了。"),
   )
 
-  with_server(() => {
-    (office, rita) = open_twin_office(name)
-    expect office.approved(rita, body).publish(office.editor).text_at("preview.body") == body
-  })
+  expect_published(name, body)
+}
+
+test "a story is published if the name has a space more, or a space less" {
+  (name, body) =
+    each<(Name, Text)>(("KLP", "K. L. P. saved time."), ("Fjord Mutual", "FjordMutual saved time."))
+
+  expect_published(name, body)
 }
 
 test "the words on either side of a slot don't make a name, and nor do the title's and the body's" {
