@@ -375,7 +375,10 @@ fn true_places(row: Company, wanted: Wanted) -> List<Places> {
 
 // The companies that fit `said` and all that's known.
 fn Subject.left_by(self, said: Description) -> Int {
-  pieces = [said] + @customer.known + @customer.implied
+  pieces = [said]
+    + @customer.descriptions
+    + @customer.labels.industries.map(industry => Description { industry })
+    + @customer.labels.regions.map(region => Description { region })
   @companies.value.count(row => pieces.all(piece => is_true_of(piece, row)))
 }
 
@@ -429,9 +432,7 @@ test "the options, the pick and each choice agree with the model, over a series 
     minimum: 2 + caution,
   }
 
-  if was_listed {
-    customer.implied.push(Description { region: rows[0].region.last() })
-  }
+  if was_listed { customer.labels.regions.extend(rows[0].region.last_items(1)) }
 
   var subject = Subject { customer, row: rows[0], companies: Frozen.of(rows) }
   for Turn { spare, wanted, taken } in turns {
@@ -454,6 +455,6 @@ test "the options, the pick and each choice agree with the model, over a series 
     expect subject.options(wanted).map(option => (option.description, option.matches))
       == expected.map(said => (said, subject.left_by(said)))
     expect subject.pick(wanted) == expected[0]
-    subject.customer.known.push(expected[taken % expected.size])
+    subject.customer.descriptions.push(expected[taken % expected.size])
   }
 }

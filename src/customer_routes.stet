@@ -6,7 +6,7 @@ import server/verbs { Verbs }
 import ./companies { CompanyId }
 import ./customers { Customer, Minimum, Spare, company_in }
 import ./descriptions { Description }
-import ./filters { Listing }
+import ./labels { StoryLabels, labels_in }
 import ./paging { Paging }
 import ./state { database, State, Viewer }
 
@@ -18,15 +18,15 @@ pub fn add_routes(edit router: http.Router<Text>) {
   router.write("PUT /customers/:company/spare", set_spare)
 }
 
-// `matches` is how many companies in today's table fit all that's `known`, and the `known_labels`
-// that its stories came under.
+// `known` has its stories' descriptions, and `known_labels` their labels, with the descriptions'
+// own first. `matches` is how many companies in today's table fit all of both.
 data CustomerView {
   id: Text,
   name: Text,
   minimum_matches: Int,
   spare: Int,
   known: List<Description>,
-  known_labels: Listing,
+  known_labels: StoryLabels,
   matches: Int,
 }
 
@@ -34,10 +34,18 @@ CustomerView is Json
 
 fn view(state: State, viewer: Viewer, id: Str) -> CustomerView {
   customer = state.customer(viewer, id)
-  Customer { name, minimum, spare, known, .. } = customer
+  Customer { name, minimum, spare, descriptions, labels, .. } = customer
   matches = state.matches(viewer, customer.all_known())
-  known_labels = Listing.of(customer.all_known())
-  CustomerView { id, name, minimum_matches: minimum, spare, known, known_labels, matches }
+  known_labels = labels_in(descriptions).union(labels)
+  CustomerView {
+    id,
+    name,
+    minimum_matches: minimum,
+    spare,
+    known: descriptions,
+    known_labels,
+    matches,
+  }
 }
 
 data Summary is Json { id: Text, name: Text }

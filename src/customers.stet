@@ -1,7 +1,10 @@
 // A company of the table that stories are written about.
 import error
-import ./companies { Company, Directory, Name, max_companies }
+import server/store
+import ./companies { Company, Directory, Label, Name, max_companies }
 import ./descriptions { Description, count_matches, crowd }
+import ./labels { StoryLabels }
+import ./old_data { CustomerV1 }
 
 // A crowd of one would be the customer alone.
 pub type Minimum = Int where 2 <= it <= max_companies
@@ -12,20 +15,34 @@ pub type Spare = Int where 0 <= it <= max_companies
 pub data Customer {
   name: Name,
   former_names: List<Name> = [],
-  minimum: Minimum,                 // the agreed number of companies that its details have to match
-  known: List<Description> = [],    // what every piece that was ever released has said, once each
-  spare: Spare = 0,                 // how many companies beyond `minimum` a release has to leave
-  implied: List<Description> = [],  // the labels that those pieces came under, once each
+  minimum: Minimum,  // the agreed number of companies that its details have to match
+  spare: Spare = 0,  // how many companies beyond `minimum` a release has to leave
+  descriptions: List<Description> = [],  // of every piece that was ever released, once each
+  labels: StoryLabels = StoryLabels {},  // that those pieces came under
 }
 
-// A label that went without saying in one table may rule companies out in a later one, so it's
-// counted along with what the pieces said.
+pub Customer is store.Row {
+  version = 2
+  fn upgrade(take old: CustomerV1) -> Customer { old.upgraded() }
+}
+
+// A label that ruled no company out in one table may do so in a later one, so it's counted along
+// with what the pieces said.
 pub fn Customer.all_known(self) -> List<Description> {
   claim every piece: Description {
-    result.has(piece) == (@known.has(piece) or @implied.has(piece))
+    result.has(piece) == (@descriptions.has(piece) or @labels.as_descriptions().has(piece))
   }
 
-  @known + @implied
+  claim every company: Company {
+    (every piece in result { piece.fits(company) }) == @could_be(company)
+  }
+
+  @descriptions + @labels.as_descriptions()
+}
+
+// Every description and every label that was released is true of `company`.
+pub spec fn Customer.could_be(self, company: Company) -> Bool {
+  (every piece in @descriptions { piece.fits(company) }) and @labels.are_true_of(company)
 }
 
 pub fn Customer.names(self) -> List<Name> {
@@ -113,20 +130,19 @@ pub fn Customer.check_safe(self, companies: [Company], description: Description)
 }
 
 // The labels that a piece comes under, and how many companies fit all that's known once it's out.
-pub data Disclosure { implied: List<Description>, matches: Int }
+pub data Disclosure { labels: StoryLabels, matches: Int }
 
-// Adds `description` to what's known, with the labels that its preview has `shown` and that it
-// still implies. The table, the agreed number, the spare and what's known may each have changed
-// since.
+// Adds a preview's description to what's known, with those of its labels that are still shared. The
+// table, the agreed number, the spare and what's known may each have changed since the preview.
 pub fn Customer.disclose(
   edit self,
   companies: [Company],
   id: Str,
   description: Description,
-  shown: [Description],
+  preview_labels: StoryLabels,
 ) -> Disclosure {
   claim if succeeds {
-    result.matches == crowd(companies, @known + @implied) and result.matches >= @minimum
+    result.matches == companies.count(company => @could_be(company)) and result.matches >= @minimum
   }
 
   claim if succeeds {
@@ -137,15 +153,19 @@ pub fn Customer.disclose(
     result.matches >= min(@minimum + @spare, crowd(companies, (old self).all_known()))
   }
 
-  claim if succeeds { @known.has(description) }
-  claim every earlier in old @known { @known.has(earlier) }
+  claim if succeeds { @descriptions.has(description) }
+  claim every earlier in old @descriptions { @descriptions.has(earlier) }
   claim if succeeds {
-    every label: Description {
-      @implied.has(label) == ((old @implied).has(label) or result.implied.has(label))
+    every label: Label {
+      @labels.industries.has(label)
+          == ((old @labels).industries.has(label) or result.labels.industries.has(label))
+        and @labels.regions.has(label)
+          == ((old @labels).regions.has(label) or result.labels.regions.has(label))
     }
   }
 
-  claim every earlier in old @implied { @implied.has(earlier) }
+  claim every earlier in (old @labels).industries { @labels.industries.has(earlier) }
+  claim every earlier in (old @labels).regions { @labels.regions.has(earlier) }
 
   // The labels cost no matches.
   claim if succeeds {
@@ -164,21 +184,22 @@ pub fn Customer.disclose(
   }
 
   matches = @check_safe(companies, description)
-  implied = description.still_implied(companies, shown)
-  @known.push_unique(description)
-  add_missing(edit @implied, implied)
+  labels = preview_labels.still_shared(description, companies)
   prove every company in companies {
-    (every piece in @known + @implied { piece.fits(company) })
+    if description.fits(company) { labels.are_true_of(company) }
+  }
+
+  @descriptions.push_unique(description)
+  prove every company in companies {
+    (every piece in @descriptions { piece.fits(company) })
+      == ((every piece in old @descriptions { piece.fits(company) }) and description.fits(company))
+  }
+
+  @labels = @labels.union(labels)
+  prove every company in companies {
+    @could_be(company)
       == (every piece in (old self).all_known() + [description] { piece.fits(company) })
   }
 
-  Disclosure { implied, matches }
-}
-
-fn add_missing(edit labels: List<Description>, more: [Description]) {
-  claim every label: Description {
-    labels.has(label) == ((old labels).has(label) or more.has(label))
-  }
-
-  for label in more { labels.push_unique(label) }
+  Disclosure { labels, matches }
 }

@@ -121,58 +121,6 @@ pub proof fn reading_less_is_no_worse(
   claim crowd(companies, seen) >= crowd(companies, pieces)
 }
 
-// ## Labels that go without saying
-
-// It gives an industry or a region, and nothing else.
-pub spec fn Description.is_one_label(self) -> Bool {
-  @size is none and (@industry is none) != (@region is none)
-}
-
-// The labels that are shared by every company that this fits, each as a description of its own.
-// They tell a reader who has the table nothing more, whichever of those companies is meant.
-pub fn Description.implied(self, companies: [Company]) -> List<Description> {
-  // None of them rules out a company that this fits.
-  claim every label in result {
-    label.is_one_label() and every company in companies {
-      if @fits(company) { label.fits(company) }
-    }
-  }
-
-  // And no such label is left out.
-  claim if companies.any(company => @fits(company)) {
-    every label: Description {
-      if label.is_one_label()
-          and (every company in companies {
-            if @fits(company) { label.fits(company) }
-          }) {
-        result.has(label)
-      }
-    }
-  }
-
-  first = companies.first_where(company => @fits(company)) else return []
-  var shared = first.industry.map(industry => Description { industry })
-    + first.region.map(region => Description { region })
-  for company in companies {
-    if @fits(company) { shared.retain(label => label.fits(company)) }
-  }
-
-  shared
-}
-
-// Those of the labels in `shown` that this implies in a table which may have changed since.
-pub fn Description.still_implied(
-  self,
-  companies: [Company],
-  shown: [Description],
-) -> List<Description> {
-  claim every label: Description {
-    result.has(label) == (shown.has(label) and @implied(companies).has(label))
-  }
-
-  @implied(companies).filter(label => shown.has(label))
-}
-
 // ## Wording
 
 // A label is printed as the table has it, so its words fit just the companies that were counted.

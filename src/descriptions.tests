@@ -19,21 +19,6 @@ test "a label is only looked for under its own heading" {
   expect not Description { industry: "Norway" }.fits(market()[0])
 }
 
-fn implied_labels(description: Description, companies: [Company]) -> Text {
-  description.implied(companies).map(label => label.industry else label.region else "").join(", ")
-}
-
-test "a description implies the labels that are shared by every company that it fits" {
-  insurer = Description { industry: "insurance" }
-  expect implied_labels(insurer, market()) == "insurance, financial services, Europe"
-  expect implied_labels(Description { region: "the Nordics" }, market()) == "the Nordics, Europe"
-  expect implied_labels(Description {}, market()) == "Europe"
-  expect implied_labels(Description { industry: "mining" }, market()) == ""
-
-  mutual = company("a", ["insurance", "Europe"], ["Peru", "financial services"], 5)
-  expect implied_labels(insurer, market() + [mutual]) == "insurance"
-}
-
 fn words(min: Int, max: Int?) -> Text { Description { size: Band { min, max } }.size_words() }
 
 expect words(1, 49) == "fewer than 50 staff"

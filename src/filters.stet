@@ -1,8 +1,7 @@
 // The filters that readers put on the public list.
-import json { Json }
 import server/http
 import ./companies { Label }
-import ./descriptions { Description }
+import ./labels { StoryLabels }
 
 // A heading that's none lets every story through.
 pub data Filter { industry: Label? = none, region: Label? = none }
@@ -11,41 +10,19 @@ pub Filter is http.Query { null_is_none = false }
 // An index's key can't be optional, so "" stands for none. No label is empty.
 pub fn Filter.key(self) -> (Text, Text) { (@industry else "", @region else "") }
 
-// The labels that a story comes under, or that all of a customer's have, once each.
-pub data Listing { industries: List<Label> = [], regions: List<Label> = [] }
-
-pub Listing is Json {
-  industries as "industry"
-  regions as "region"
-}
-
-pub fn Listing.of(pieces: [Description]) -> Listing {
-  claim every label: Label {
-    result.industries.has(label) == pieces.any(piece => piece.industry == label)
-      and result.regions.has(label) == pieces.any(piece => piece.region == label)
-  }
-
-  var listing = Listing {}
-  for piece in pieces {
-    if piece.industry is some(label) { listing.industries.push_unique(label) }
-    if piece.region is some(label) { listing.regions.push_unique(label) }
-  }
-
-  listing
-}
-
-pub spec fn Listing.comes_under(self, filter: Filter) -> Bool {
-  (if filter.industry is some(label) { @industries.has(label) })
-    and (if filter.region is some(label) { @regions.has(label) })
-}
-
-// Every filter that names a label and lets the story through.
-pub fn Listing.filters(self) -> List<Filter> {
+// Every filter that names a label, and lets through a story with these labels.
+pub fn filters_for(labels: StoryLabels) -> List<Filter> {
   claim every filter: Filter {
-    result.has(filter) == (filter != Filter {} and @comes_under(filter))
+    result.has(filter) == (filter != Filter {} and filter.lets_through(labels))
   }
 
-  @industries.map(industry => Filter { industry })
-    + @regions.map(region => Filter { region })
-    + @industries.flat_map(industry => @regions.map(region => Filter { industry, region }))
+  StoryLabels { industries, regions } = labels
+  industries.map(industry => Filter { industry })
+    + regions.map(region => Filter { region })
+    + industries.flat_map(industry => regions.map(region => Filter { industry, region }))
+}
+
+pub spec fn Filter.lets_through(self, labels: StoryLabels) -> Bool {
+  (if @industry is some(label) { labels.industries.has(label) })
+    and (if @region is some(label) { labels.regions.has(label) })
 }

@@ -1,12 +1,15 @@
 import server/scenarios { TestClient, kill, start }
 import ./companies { Company, Labels }
+import ./descriptions { Description }
 import ./drafts { Wording }
+import ./labels { shared_labels }
+import ./old_data { PreviewV1 }
 import ./paging { PageSize, Paging }
 import ./public_routes { headlines }
-import ./samples { company, nordic_finance, published, release_at, six_firms }
+import ./samples { company, published, release_at, six_firms }
 import ./scenes { Office, Piece, browse, listed, open_office, piece_of, titles, with_server }
 import ./state { State, empty_state }
-import ./stories { Story }
+import ./stories { Release, Story }
 
 with scenarios
 
@@ -164,29 +167,6 @@ test "a broader label isn't listed if it would tell the customer from the other 
   })
 }
 
-// ## Old data
-
-fn titles_in(state: State, filter: Filter) -> List<Text> {
-  headlines(state, filter, Paging {}).stories.map(headline => headline.title)
-}
-
-// Such a release is read with the default for `implied`, as these have.
-test "a story from before there were filters comes under just the labels in its description" {
-  var state = empty_state()
-  state.put_table(Frozen.of(nordic_finance()))
-  for at, (title, industry, region) in [
-    ("A", "insurance", "Norway"),
-    ("C", "banking", "Sweden"),
-    ("E", "banking", "Norway"),
-  ] {
-    release = release_at(at, Description { industry, region }, Wording { title, body: "Words" })
-    state.add_story(title, published(release))
-  }
-
-  expect titles_in(state, Filter { industry: "banking" }) == ["E", "C"]
-  expect titles_in(state, Filter { industry: "finance" }).is_empty()
-}
-
 // ## A slow model
 
 // With so few, and the same under both headings, rows often share some labels and not others.
@@ -226,13 +206,15 @@ fn Sketch.description(self) -> Description {
 }
 
 fn Sketch.story(self) -> Story {
-  var release = release_at(@second, @description(), Wording { title: "A story", body: "Words" })
-  if not @is_old {
-    release.approval.preview.implied = @description().implied(@table(@others_at_preview))
+  (description, wording) = (@description(), Wording { title: "A story", body: "Words" })
+  shown = if @is_old {
+    PreviewV1 { id: "p", description, wording }.upgraded().labels
+  } else {
+    shared_labels(description, @table(@others_at_preview))
   }
 
-  release.implied =
-    @description().still_implied(@table(@others_at_release), release.approval.preview.implied)
+  labels = shown.still_shared(description, @table(@others_at_release))
+  release = Release { ..release_at(@second, description, wording), labels }
   if @is_withdrawn {
     Story { ..published(release), stage: :withdrawn(release) }
   } else {

@@ -2,12 +2,26 @@
 import json
 import tasks
 import server/scenarios { Reply, TestClient, kill, start }
-import ./companies { Company }
-import ./descriptions { Description }
-import ./samples { company, six_firms }
+import ./samples { company, market, six_firms }
 import ./scenes { Office, Piece, listed, open_office, open_twin_office, piece_of, with_server }
 
 with scenarios
+
+fn shared_words(description: Description, companies: [Company]) -> Text {
+  labels = shared_labels(description, companies)
+  (labels.industries + labels.regions).join(", ")
+}
+
+test "the shared labels are those of every company that a description fits" {
+  insurers = Description { industry: "insurance" }
+  expect shared_words(insurers, market()) == "insurance, financial services, Europe"
+  expect shared_words(Description { region: "the Nordics" }, market()) == "the Nordics, Europe"
+  expect shared_words(Description {}, market()) == "Europe"
+  expect shared_words(Description { industry: "mining" }, market()) == ""
+
+  mutual = company("a", ["insurance", "Europe"], ["Peru", "financial services"], 5)
+  expect shared_words(insurers, market() + [mutual]) == "insurance"
+}
 
 // ## A table that changes between the preview and the release
 

@@ -61,9 +61,9 @@ fn publish(caller: SignedIn<Text>, request: Request, id: Str, seen: Seen) -> Res
     if approval.preview.wording.mentions(customer.names()) { fail names_customer() }
 
     rows = state.company_table(viewer)
-    Preview { description, implied: shown, .. } = approval.preview
-    Disclosure { implied, matches } =
-      customer.disclose(rows.value, story.customer, description, shown)
+    preview = approval.preview
+    Disclosure { labels, matches } =
+      customer.disclose(rows.value, story.customer, preview.description, preview.labels)
     prove not approval.preview.wording.mentions(customer.names())
     story.stage = :published(Release {
       approval,
@@ -72,7 +72,7 @@ fn publish(caller: SignedIn<Text>, request: Request, id: Str, seen: Seen) -> Res
       matches,
       minimum: customer.minimum,
       spare: customer.spare,
-      implied,
+      labels,
     })
 
     state.put_customer(story.customer, customer)

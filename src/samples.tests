@@ -2,6 +2,7 @@
 import ./companies { Company, Headcount, Labels, Name }
 import ./descriptions { Description }
 import ./drafts { Draft, Wording }
+import ./labels { labels_in }
 import ./stories { Approval, Preview, Release, Story }
 
 pub const insurance: Labels = ["insurance", "financial services"]
@@ -82,10 +83,19 @@ pub fn with_fjord_named(name: Name, table: [Company]) -> List<Company> {
 
 // ## Stories to put straight into a State
 
-// A release as it's stored, which was made `second` seconds into 1970.
+// A release with just its description's labels, which was made `second` seconds into 1970.
 pub fn release_at(second: Int, take description: Description, take wording: Wording) -> Release {
-  approval = Approval { preview: Preview { id: "p", description, wording }, by: "rita" }
-  Release { approval, by: "ed", at: Moment.from_seconds(second), matches: 2, minimum: 2 }
+  labels = labels_in([description])
+  approval = Approval { preview: Preview { id: "p", description, wording, labels }, by: "rita" }
+  Release {
+    approval,
+    by: "ed",
+    at: Moment.from_seconds(second),
+    matches: 2,
+    minimum: 2,
+    spare: 0,
+    labels,
+  }
 }
 
 pub fn published(take release: Release) -> Story {

@@ -10,7 +10,7 @@ import server/store
 import ./companies { Company, CompanyId }
 import ./customers { Customer }
 import ./descriptions { Description, count_matches }
-import ./filters { Filter }
+import ./filters { Filter, filters_for }
 import ./paging { Paging }
 import ./stories { Approval, Article, Headline, Release, Story }
 
@@ -45,7 +45,7 @@ pub StoryIndexes is store.Indexes<Text, Story> {
     if story.stage is :published(release) {
       @published_about.add(story.customer)
       @published_at.add(release.at)
-      for filter in release.listing().filters() {
+      for filter in filters_for(release.labels) {
         (industry, region) = filter.key()
         @published_under.add((industry, region, release.at))
       }
@@ -151,7 +151,7 @@ pub State is saved_state.Stored {
 
     labels_were_approved = stories.all_changes(before.stories, (_, was, now) => {
       (_, release) = new_release(was, now) else return true
-      release.implied.all(label => release.approval.preview.implied.has(label))
+      release.approval.preview.labels.has_all(release.labels)
     })
 
     kept_labels_were_approved =
@@ -161,8 +161,8 @@ pub State is saved_state.Stored {
     release_is_anonymous = stories.all_changes(before.stories, (_, was, now) => {
       (id, release) = new_release(was, now) else return true
       customer = customers.get(id) else return false
-      customer.known.has(release.approval.preview.description)
-        and release.implied.all(label => customer.implied.has(label))
+      customer.descriptions.has(release.approval.preview.description)
+        and customer.labels.has_all(release.labels)
         and count_matches(after.companies().value, customer.all_known()) >= customer.minimum
     })
 
@@ -192,17 +192,17 @@ pub State is saved_state.Stored {
       tx.keeps_rule("a released description is true of the customer", release_is_true)
     proved require kept_release_is_true
 
-    labels_are_implied = stories.all_changes(before.stories, (_, was, now) => {
+    labels_are_shared = stories.all_changes(before.stories, (_, was, now) => {
       (_, release) = new_release(was, now) else return true
       preview = release.approval.preview
-      release.implied == preview.description.still_implied(after.companies().value, preview.implied)
+      release.labels == preview.labels.still_shared(preview.description, after.companies().value)
     })
 
-    kept_labels_are_implied = tx.keeps_rule(
-      "a release has just its preview's labels that are still implied",
-      labels_are_implied,
+    kept_labels_are_shared = tx.keeps_rule(
+      "a release has just its preview's labels that are still shared",
+      labels_are_shared,
     )
-    proved require kept_labels_are_implied
+    proved require kept_labels_are_shared
 
     release_is_nameless = stories.all_changes(before.stories, (_, was, now) => {
       (id, release) = new_release(was, now) else return true
@@ -217,8 +217,8 @@ pub State is saved_state.Stored {
     nothing_forgotten = customers.all_changes(before.customers, (_, was, now) => {
       earlier = was else return true
       later = now else return false
-      earlier.known.all(description => later.known.has(description))
-        and earlier.implied.all(label => later.implied.has(label))
+      earlier.descriptions.all(description => later.descriptions.has(description))
+        and later.labels.has_all(earlier.labels)
         and (later.name == earlier.name or later.former_names.has(earlier.name))
         and earlier.former_names.all(name => later.former_names.has(name))
     })
@@ -311,15 +311,16 @@ pub State is saved_state.Stored {
   }
 }
 
-// The rules check a release against its customer's `known` and `implied`. This says that those
-// lists leave out no story that was ever published.
+// The rules check a release against its customer's descriptions and labels. This says that those
+// leave out no story that was ever published.
 spec fn State.remembers_releases(self) -> Bool {
   every id: Text {
     if @stories.row(id) is some(story)
         and story.stage is :published(release) | :withdrawn(release) {
       @customers.row(story.customer) is some(customer)
-        and customer.known.has(release.approval.preview.description)
-        and every label in release.implied { customer.implied.has(label) }
+        and customer.descriptions.has(release.approval.preview.description)
+        and (every label in release.labels.industries { customer.labels.industries.has(label) })
+        and every label in release.labels.regions { customer.labels.regions.has(label) }
     }
   }
 }

@@ -2,6 +2,7 @@
 // would notice if a rule were weakened or removed.
 import ./descriptions { Band, Description }
 import ./drafts { Draft, Wording }
+import ./labels { StoryLabels, shared_labels }
 import ./samples { market }
 import ./stories { Preview, Stage }
 
@@ -92,7 +93,7 @@ test "a customer has at most 500 stories" {
 
 fn preview_of(description: Description) -> Preview {
   wording = Wording { title: "A story", body: "In {description.region_words()}" }
-  Preview { id: "p", description, wording, implied: description.implied(market()) }
+  Preview { id: "p", description, wording, labels: shared_labels(description, market()) }
 }
 
 const norwegian = preview_of(Description { region: "Norway" })
@@ -148,19 +149,20 @@ fn release_of(take preview: Preview) -> Release {
     at: Moment.epoch(),
     matches: 3,
     minimum: 3,
-    implied: preview.description.implied(market()),
+    spare: 0,
+    labels: shared_labels(preview.description, market()),
   }
 }
 
 // Publishes with no checks, and saves `customer` with the release's labels.
 fn force_release_about(edit state: State, customer: Customer, release: Release) {
   set_stage(edit state, :published(release))
-  state.put_customer("fjord", Customer { ..customer, implied: release.implied })
+  state.put_customer("fjord", Customer { ..customer, labels: release.labels })
 }
 
 // The same, leaving `known` as all that pieces have said about the customer.
 fn force_release(edit state: State, take preview: Preview, take known: List<Description>) {
-  force_release_about(edit state, Customer { ..fjord, known }, release_of(preview))
+  force_release_about(edit state, Customer { ..fjord, descriptions: known }, release_of(preview))
 }
 
 fn publish_norwegian(edit state: State) {
@@ -179,7 +181,8 @@ test "an editor publishes just what the customer approved" {
 }
 
 test "a release has no label that its preview lacked" {
-  preview = Preview { ..norwegian, implied: norwegian.implied[..each(0, 2)] }
+  labels = StoryLabels { regions: norwegian.labels.regions[..each(0, 2)] }
+  preview = Preview { ..norwegian, labels }
   expect refusal(with_story(approved(preview)), "ed", state => {
     force_release(edit state, preview, [preview.description])
   }) == "a release has no label that its preview lacked"
@@ -201,12 +204,12 @@ test "a release is true, is recorded as known, and leaves a large enough crowd" 
 test "a release's labels are recorded as known, counted, and never forgotten" {
   (ready, rule) =
     (with_story(approved(norwegian)), "at a release, all that's known fits enough companies")
-  said = Customer { ..fjord, known: [norwegian.description] }
-  overstated = release_of(norwegian).implied + [Description { industry: "insurance" }]
-  for implied in [List<Description>(), overstated] {
+  said = Customer { ..fjord, descriptions: [norwegian.description] }
+  overstated = StoryLabels { ..norwegian.labels, industries: ["insurance"] }
+  for labels in [StoryLabels {}, overstated] {
     refused = refusal(ready, "ed", state => {
       publish_norwegian(edit state)
-      state.put_customer("fjord", Customer { ..said, implied })
+      state.put_customer("fjord", Customer { ..said, labels })
     })
 
     expect refused == rule
@@ -218,16 +221,16 @@ test "a release's labels are recorded as known, counted, and never forgotten" {
     == "what's known about a customer is never forgotten"
 }
 
-test "a release has just its preview's labels that are still implied" {
+test "a release has just its preview's labels that are still shared" {
   // It was previewed when every company was Norwegian.
-  european = Preview { ..preview_of(Description { region: "Europe" }), implied: norwegian.implied }
-  implied = each<List<Description>>([], [european.description, norwegian.description])
+  european = Preview { ..preview_of(Description { region: "Europe" }), labels: norwegian.labels }
+  labels = each(StoryLabels {}, StoryLabels { regions: ["Europe", "Norway"] })
   refused = refusal(with_story(approved(european)), "ed", state => {
-    customer = Customer { ..fjord, known: [european.description] }
-    force_release_about(edit state, customer, Release { ..release_of(european), implied })
+    customer = Customer { ..fjord, descriptions: [european.description] }
+    force_release_about(edit state, customer, Release { ..release_of(european), labels })
   })
 
-  expect refused == "a release has just its preview's labels that are still implied"
+  expect refused == "a release has just its preview's labels that are still shared"
 }
 
 test "no release uses the spare, or lowers matches that are already short of it" {
@@ -241,13 +244,13 @@ test "no release uses the spare, or lowers matches that are already short of it"
     (3, nordic, norwegian.description, false),
   )
 
-  (customer, preview) = (Customer { ..fjord, spare, known: [known] }, preview_of(released))
+  (customer, preview) = (Customer { ..fjord, spare, descriptions: [known] }, preview_of(released))
   var ready = with_story(approved(preview))
   ready.put_customer("fjord", customer)
   refused = refusal(ready, "ed", state => {
     force_release_about(
       edit state,
-      Customer { ..customer, known: [known, released] },
+      Customer { ..customer, descriptions: [known, released] },
       release_of(preview),
     )
   })
@@ -263,7 +266,7 @@ test "a release doesn't have a present or a former name of the customer in it" {
   refused = refusal(ready, "ed", state => {
     force_release_about(
       edit state,
-      Customer { ..named, known: [norwegian.description] },
+      Customer { ..named, descriptions: [norwegian.description] },
       release_of(norwegian),
     )
   })

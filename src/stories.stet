@@ -1,37 +1,37 @@
 // A story, and the stages that it goes through.
 import json { Json }
+import server/store
 import ./descriptions { Description }
 import ./drafts { Draft, Wording }
-import ./filters { Listing }
+import ./labels { StoryLabels }
+import ./old_data { PreviewV1, ReleaseV1 }
 
 // The words that would be published. Each preview has a new id, so that whoever acts on one can
-// name the very words that they read. `implied` has the labels that its description implied when it
-// was made. One from before previews showed labels has none of those.
-pub data Preview {
-  id: Text,
-  description: Description,
-  wording: Wording,
-  implied: List<Description> = [],
-}
+// name the very words that they read.
+pub data Preview { id: Text, description: Description, wording: Wording, labels: StoryLabels }
 
-pub fn Preview.listing(self) -> Listing { Listing.of([@description] + @implied) }
+pub Preview is store.Row {
+  version = 2
+  fn upgrade(take old: PreviewV1) -> Preview { old.upgraded() }
+}
 
 pub data Approval { preview: Preview, by: Text }
 
-// `matches`, `minimum` and `spare` are as they stood at the release. `implied` has the labels that
-// it came under, and may leave out those in its description. It's empty in a release from before
-// there were filters.
+// `matches`, `minimum` and `spare` are as they stood at the release.
 pub data Release {
   approval: Approval,
   by: Text,
   at: Moment,
   matches: Int,
   minimum: Int,
-  spare: Int = 0,
-  implied: List<Description> = [],
+  spare: Int,
+  labels: StoryLabels,
 }
 
-pub fn Release.listing(self) -> Listing { Listing.of([@approval.preview.description] + @implied) }
+pub Release is store.Row {
+  version = 2
+  fn upgrade(take old: ReleaseV1) -> Release { old.upgraded() }
+}
 
 pub type Stage =
   | draft

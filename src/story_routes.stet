@@ -7,7 +7,7 @@ import ./choices { Subject }
 import ./customers { company_in, names_customer }
 import ./descriptions { Description }
 import ./drafts { Draft }
-import ./filters { Listing }
+import ./labels { StoryLabels, shared_labels }
 import ./paging { Paging }
 import ./state { database, State, Viewer }
 import ./stories { Preview, Story }
@@ -36,7 +36,7 @@ pub data PreviewView {
   title: Text,
   body: Text,
   description: Description,
-  labels: Listing,
+  labels: StoryLabels,
   matches: Int,
   minimum_matches: Int,
   spare: Int,
@@ -69,7 +69,7 @@ fn preview_view(state: State, viewer: Viewer, story: Story) -> PreviewView? {
     title: wording.title,
     body: wording.body,
     description,
-    labels: story.release()?.listing() else preview.listing(),
+    labels: story.release()?.labels else preview.labels,
     matches,
     minimum_matches,
     spare,
@@ -153,12 +153,12 @@ fn list_options(caller: SignedIn<Text>, request: Request, id: Str) -> OptionList
   })
 }
 
-data Proposal { draft: Draft, description: Description, implied: List<Description> }
+data Proposal { draft: Draft, description: Description, labels: StoryLabels }
 
 fn propose(state: State, viewer: Viewer, id: Str, chosen: Description?) -> Proposal {
   claim if succeeds and chosen is not none { result.description == chosen }
   claim if succeeds {
-    result.implied == result.description.implied(state.company_table(viewer).value)
+    result.labels == shared_labels(result.description, state.company_table(viewer).value)
   }
 
   story = state.unreleased_story(viewer, id)
@@ -169,8 +169,8 @@ fn propose(state: State, viewer: Viewer, id: Str, chosen: Description?) -> Propo
   if template.mentions(names) { fail names_customer() }
   description = chosen else subject.pick(template.wanted())
   if template.fill(description).mentions(names) { fail names_customer() }
-  implied = description.implied(subject.companies.value)
-  Proposal { draft: story.draft, description, implied }
+  labels = shared_labels(description, subject.companies.value)
+  Proposal { draft: story.draft, description, labels }
 }
 
 // Without a description, the service picks one.
@@ -188,7 +188,7 @@ fn make_preview(
 ) -> Response {
   _ = database.state().viewer(caller, :draft)  // Anyone else gets 403, whatever they sent.
   chosen = if body.bytes.is_empty() { none } else { choice.read().description }
-  Proposal { draft, description, implied } =
+  Proposal { draft, description, labels } =
     database.read(request, state => propose(state, state.viewer(caller, :draft), id, chosen))
 
   database.write(request, caller, (state, tx) => {
@@ -199,7 +199,7 @@ fn make_preview(
     }
 
     wording = story.draft.wording(description)
-    story.stage = :previewed(Preview { id: tx.new_id(), description, wording, implied })
+    story.stage = :previewed(Preview { id: tx.new_id(), description, wording, labels })
     state.put_story(id, story)
     http.json_of(200, view(state, viewer, id))
   })
