@@ -149,15 +149,6 @@ pub State is saved_state.Stored {
       tx.keeps_rule("an editor publishes just what the customer approved", release_was_approved)
     proved require kept_release_was_approved
 
-    labels_were_approved = stories.all_changes(before.stories, (_, was, now) => {
-      (_, release) = new_release(was, now) else return true
-      release.approval.preview.labels.has_all(release.labels)
-    })
-
-    kept_labels_were_approved =
-      tx.keeps_rule("a release has no label that its preview lacked", labels_were_approved)
-    proved require kept_labels_were_approved
-
     release_is_anonymous = stories.all_changes(before.stories, (_, was, now) => {
       (id, release) = new_release(was, now) else return true
       customer = customers.get(id) else return false

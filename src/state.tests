@@ -185,7 +185,7 @@ test "a release has no label that its preview lacked" {
   preview = Preview { ..norwegian, labels }
   expect refusal(with_story(approved(preview)), "ed", state => {
     force_release(edit state, preview, [preview.description])
-  }) == "a release has no label that its preview lacked"
+  }) == "a release has just its preview's labels that are still shared"
 }
 
 test "a release is true, is recorded as known, and leaves a large enough crowd" {
