@@ -1,5 +1,5 @@
 // These tests break each rule in `State.rules` on purpose. The routes never do, so nothing else
-// would notice if a rule were weakened or removed.
+// would notice if a rule were weakened or removed. They're in the same order as the rules.
 import ./descriptions { Band, Description }
 import ./drafts { Draft, Wording }
 import ./labels { StoryLabels, shared_labels }
@@ -31,6 +31,58 @@ fn staffed() -> State {
   state
 }
 
+const drafted = Story { customer: "fjord", draft: Draft { title: "A story", body: `In {region}` } }
+
+fn preview_of(description: Description) -> Preview {
+  wording = Wording { title: "A story", body: "In {description.region_words()}" }
+  Preview { id: "p", description, wording, labels: shared_labels(description, market()) }
+}
+
+const norwegian = preview_of(Description { region: "Norway" })
+
+fn set_stage(edit state: State, take stage: Stage) {
+  state.put_story("s", Story { ..drafted, stage })
+}
+
+fn with_story(take stage: Stage) -> State {
+  var state = staffed()
+  set_stage(edit state, stage)
+  state
+}
+
+fn approved(take preview: Preview, by: Str = "rita") -> Stage {
+  :approved(Approval { preview, by })
+}
+
+fn release_of(take preview: Preview) -> Release {
+  Release {
+    approval: Approval { preview, by: "rita" },
+    by: "ed",
+    at: Moment.epoch(),
+    matches: 3,
+    minimum: 3,
+    spare: 0,
+    labels: shared_labels(preview.description, market()),
+  }
+}
+
+// Publishes with no checks, and saves `customer` with the release's labels.
+fn force_release_about(edit state: State, customer: Customer, release: Release) {
+  set_stage(edit state, :published(release))
+  state.put_customer("fjord", Customer { ..customer, labels: release.labels })
+}
+
+// The same, leaving `known` as all that pieces have said about the customer.
+fn force_release(edit state: State, take preview: Preview, take known: List<Description>) {
+  force_release_about(edit state, Customer { ..fjord, descriptions: known }, release_of(preview))
+}
+
+fn publish_norwegian(edit state: State) {
+  force_release(edit state, norwegian, [norwegian.description])
+}
+
+// ## Rules about roles
+
 test "only the admin gives out roles" {
   rule = "only the admin gives out roles"
   expect refusal(staffed(), "admin", state => state.put_role("mia", :editor)) is none
@@ -38,6 +90,8 @@ test "only the admin gives out roles" {
   expect refusal(staffed(), "mia", state => state.put_role("mia", :editor)) == rule
   expect refusal(staffed(), "mia", state => state.roles.remove("ed")) == rule
 }
+
+// ## Rules about the table
 
 test "only a marketer supplies the table" {
   expect refusal(staffed(), "mia", state => state.put_table(Frozen.of([]))) is none
@@ -49,6 +103,37 @@ test "the table has each id once" {
   expect refusal(staffed(), "mia", state => state.put_table(Frozen.of(market().reversed()))) is none
   expect refusal(staffed(), "mia", state => state.put_table(Frozen.of(market() + market()[3..4])))
     == "the table has each id once"
+}
+
+// ## Rules about customers
+
+test "a release's description and labels are never forgotten" {
+  var released = staffed()
+  publish_norwegian(edit released)
+  forgotten = "what's known about a customer is never forgotten"
+  expect refusal(released, "rita", state => state.put_customer("fjord", fjord)) == forgotten
+  expect refusal(released, "rita", state => state.customers.remove("fjord")) == forgotten
+
+  unlabeled = Customer { ..fjord, descriptions: [norwegian.description] }
+  expect refusal(released, "rita", state => state.put_customer("fjord", unlabeled)) == forgotten
+}
+
+test "a customer's former name is never forgotten" {
+  expect refusal(staffed(), "mia", state => state.put_customer("fjord", Customer {
+    ..fjord,
+    name: "Polaris",
+  })) == "what's known about a customer is never forgotten"
+}
+
+test "only a marketer adds or renames a customer" {
+  (id, row) =
+    (each("fjord", "birch"), Customer { ..fjord, name: "Polaris", former_names: [fjord.name] })
+  expect refusal(staffed(), "mia", state => state.put_customer(id, row)) is none
+  expect refusal(
+    staffed(),
+    each("ed", "rita", "rolf", "admin", ""),
+    state => state.put_customer(id, row),
+  ) == "only a marketer adds or renames a customer"
 }
 
 fn lower_minimum(edit state: State) {
@@ -79,95 +164,7 @@ test "there are at most 10,000 customers" {
     == "There are too many customers."
 }
 
-const drafted = Story { customer: "fjord", draft: Draft { title: "A story", body: `In {region}` } }
-
-fn add_stories(edit state: State, count: Int) {
-  for i in 0..count { state.add_story("{i}", drafted) }
-}
-
-test "a customer has at most 500 stories" {
-  expect refusal(staffed(), "mia", state => add_stories(edit state, 500)) is none
-  expect refusal(staffed(), "mia", state => add_stories(edit state, 501))
-    == "This customer has too many stories."
-}
-
-fn preview_of(description: Description) -> Preview {
-  wording = Wording { title: "A story", body: "In {description.region_words()}" }
-  Preview { id: "p", description, wording, labels: shared_labels(description, market()) }
-}
-
-const norwegian = preview_of(Description { region: "Norway" })
-
-fn set_stage(edit state: State, take stage: Stage) {
-  state.put_story("s", Story { ..drafted, stage })
-}
-
-fn with_story(take stage: Stage) -> State {
-  var state = staffed()
-  set_stage(edit state, stage)
-  state
-}
-
-fn approved(take preview: Preview, by: Str = "rita") -> Stage {
-  :approved(Approval { preview, by })
-}
-
-test "a preview is its draft, filled from its description" {
-  (before, rule) = (with_story(:draft), "a preview is its draft, filled from its description")
-  expect refusal(before, "mia", state => set_stage(edit state, :previewed(norwegian))) is none
-
-  understated = Preview { ..norwegian, description: Description {} }
-  expect refusal(before, "mia", state => set_stage(edit state, :previewed(understated))) == rule
-
-  revised = Story {
-    ..drafted,
-    draft: Draft { title: "New", body: "New" },
-    stage: :previewed(norwegian),
-  }
-
-  expect refusal(with_story(:previewed(norwegian)), "mia", state => state.put_story("s", revised))
-    == rule
-}
-
-test "only a customer's representative approves its previews" {
-  (before, rule) =
-    (with_story(:previewed(norwegian)), "only a customer's representative approves its previews")
-  expect refusal(before, "rita", state => set_stage(edit state, approved(norwegian))) is none
-
-  who = each("mia", "ed", "rolf")
-  expect refusal(before, who, state => set_stage(edit state, approved(norwegian, who))) == rule
-  expect refusal(before, who, state => set_stage(edit state, approved(norwegian))) == rule
-
-  other = preview_of(Description {})
-  expect refusal(before, "rita", state => set_stage(edit state, approved(other))) == rule
-}
-
-fn release_of(take preview: Preview) -> Release {
-  Release {
-    approval: Approval { preview, by: "rita" },
-    by: "ed",
-    at: Moment.epoch(),
-    matches: 3,
-    minimum: 3,
-    spare: 0,
-    labels: shared_labels(preview.description, market()),
-  }
-}
-
-// Publishes with no checks, and saves `customer` with the release's labels.
-fn force_release_about(edit state: State, customer: Customer, release: Release) {
-  set_stage(edit state, :published(release))
-  state.put_customer("fjord", Customer { ..customer, labels: release.labels })
-}
-
-// The same, leaving `known` as all that pieces have said about the customer.
-fn force_release(edit state: State, take preview: Preview, take known: List<Description>) {
-  force_release_about(edit state, Customer { ..fjord, descriptions: known }, release_of(preview))
-}
-
-fn publish_norwegian(edit state: State) {
-  force_release(edit state, norwegian, [norwegian.description])
-}
+// ## Rules about releases
 
 test "an editor publishes just what the customer approved" {
   rule = "an editor publishes just what the customer approved"
@@ -180,45 +177,19 @@ test "an editor publishes just what the customer approved" {
   expect refusal(ready, "ed", publish_norwegian) == rule
 }
 
-test "a release has no label that its preview lacked" {
-  labels = StoryLabels { regions: norwegian.labels.regions[..each(0, 2)] }
-  preview = Preview { ..norwegian, labels }
-  expect refusal(with_story(approved(preview)), "ed", state => {
-    force_release(edit state, preview, [preview.description])
-  }) == "a release has just its preview's labels that are still shared"
-}
-
-test "a release is true, is recorded as known, and leaves a large enough crowd" {
-  (ready, rule) =
-    (with_story(approved(norwegian)), "at a release, all that's known fits enough companies")
-  expect refusal(ready, "ed", state => force_release(edit state, norwegian, [])) == rule
-  both = [Description { industry: "insurance" }, norwegian.description]
-  expect refusal(ready, "ed", state => force_release(edit state, norwegian, copy both[..])) == rule
-
+test "a released description is true of the customer" {
   small = preview_of(Description { size: Band { min: 1, max: 899 } })
   expect refusal(with_story(approved(small)), "ed", state => force_release(edit state, small, [
     small.description,
   ])) == "a released description is true of the customer"
 }
 
-test "a release's labels are recorded as known, counted, and never forgotten" {
-  (ready, rule) =
-    (with_story(approved(norwegian)), "at a release, all that's known fits enough companies")
-  said = Customer { ..fjord, descriptions: [norwegian.description] }
-  overstated = StoryLabels { ..norwegian.labels, industries: ["insurance"] }
-  for labels in [StoryLabels {}, overstated] {
-    refused = refusal(ready, "ed", state => {
-      publish_norwegian(edit state)
-      state.put_customer("fjord", Customer { ..said, labels })
-    })
-
-    expect refused == rule
-  }
-
-  var released = staffed()
-  publish_norwegian(edit released)
-  expect refusal(released, "rita", state => state.put_customer("fjord", said))
-    == "what's known about a customer is never forgotten"
+test "a release has no label that its preview lacked" {
+  labels = StoryLabels { regions: norwegian.labels.regions[..each(0, 2)] }
+  preview = Preview { ..norwegian, labels }
+  expect refusal(with_story(approved(preview)), "ed", state => {
+    force_release(edit state, preview, [preview.description])
+  }) == "a release has just its preview's labels that are still shared"
 }
 
 test "a release has just its preview's labels that are still shared" {
@@ -231,6 +202,29 @@ test "a release has just its preview's labels that are still shared" {
   })
 
   expect refused == "a release has just its preview's labels that are still shared"
+}
+
+test "a release is recorded as known, and leaves a large enough crowd" {
+  (ready, rule) =
+    (with_story(approved(norwegian)), "at a release, all that's known fits enough companies")
+  expect refusal(ready, "ed", state => force_release(edit state, norwegian, [])) == rule
+  both = [Description { industry: "insurance" }, norwegian.description]
+  expect refusal(ready, "ed", state => force_release(edit state, norwegian, copy both[..])) == rule
+}
+
+test "a release's labels are recorded as known, and counted" {
+  (ready, rule) =
+    (with_story(approved(norwegian)), "at a release, all that's known fits enough companies")
+  said = Customer { ..fjord, descriptions: [norwegian.description] }
+  overstated = StoryLabels { ..norwegian.labels, industries: ["insurance"] }
+  for labels in [StoryLabels {}, overstated] {
+    refused = refusal(ready, "ed", state => {
+      publish_norwegian(edit state)
+      state.put_customer("fjord", Customer { ..said, labels })
+    })
+
+    expect refused == rule
+  }
 }
 
 test "no release uses the spare, or lowers matches that are already short of it" {
@@ -274,20 +268,11 @@ test "a release doesn't have a present or a former name of the customer in it" {
   expect refused == "a release doesn't have the customer's name in it"
 }
 
-test "a customer's former name is never forgotten" {
-  expect refusal(staffed(), "mia", state => state.put_customer("fjord", Customer {
-    ..fjord,
-    name: "Polaris",
-  })) == "what's known about a customer is never forgotten"
-}
+// ## Rules about withdrawals
 
-test "a release is never forgotten or changed" {
+test "a released story can only be withdrawn" {
   var released = staffed()
   publish_norwegian(edit released)
-  forgotten = "what's known about a customer is never forgotten"
-  expect refusal(released, "rita", state => state.put_customer("fjord", fjord)) == forgotten
-  expect refusal(released, "rita", state => state.customers.remove("fjord")) == forgotten
-
   changed = "a released story can only be withdrawn"
   reworded = release_of(preview_of(Description { region: "Europe" }))
   expect refusal(released, "ed", state => set_stage(edit state, :published(reworded))) == changed
@@ -314,6 +299,32 @@ test "only an editor or the customer withdraws a story" {
   }
 }
 
+// ## Rules about approvals
+
+test "only a customer's representative approves its previews" {
+  (before, rule) =
+    (with_story(:previewed(norwegian)), "only a customer's representative approves its previews")
+  expect refusal(before, "rita", state => set_stage(edit state, approved(norwegian))) is none
+
+  who = each("mia", "ed", "rolf")
+  expect refusal(before, who, state => set_stage(edit state, approved(norwegian, who))) == rule
+  expect refusal(before, who, state => set_stage(edit state, approved(norwegian))) == rule
+
+  other = preview_of(Description {})
+  expect refusal(before, "rita", state => set_stage(edit state, approved(other))) == rule
+}
+
+fn end_approval(edit state: State) { set_stage(edit state, :previewed(norwegian)) }
+
+test "only a marketer or the customer ends an approval" {
+  ready = with_story(approved(norwegian))
+  expect refusal(ready, each("mia", "rita"), end_approval) is none
+  expect refusal(ready, each("ed", "rolf", "admin", ""), end_approval)
+    == "only a marketer or the customer ends an approval"
+}
+
+// ## Rules about drafts and their previews
+
 test "only a marketer writes, previews or deletes a draft" {
   revised = Story { ..drafted, draft: Draft { title: "New", body: "New" } }
   (who, (before, story)) = (
@@ -338,15 +349,6 @@ test "only a marketer writes, previews or deletes a draft" {
   }
 }
 
-fn end_approval(edit state: State) { set_stage(edit state, :previewed(norwegian)) }
-
-test "only a marketer or the customer ends an approval" {
-  ready = with_story(approved(norwegian))
-  expect refusal(ready, each("mia", "rita"), end_approval) is none
-  expect refusal(ready, each("ed", "rolf", "admin", ""), end_approval)
-    == "only a marketer or the customer ends an approval"
-}
-
 test "a story is about one customer for good" {
   (rule, moved) = ("a story is about one customer for good", Story { ..drafted, customer: "birch" })
   var before = with_story(:draft)
@@ -357,13 +359,29 @@ test "a story is about one customer for good" {
   expect refusal(before, "mia", state => state.put_story("s", moved)) == rule
 }
 
-test "only a marketer adds or renames a customer" {
-  (id, row) =
-    (each("fjord", "birch"), Customer { ..fjord, name: "Polaris", former_names: [fjord.name] })
-  expect refusal(staffed(), "mia", state => state.put_customer(id, row)) is none
-  expect refusal(
-    staffed(),
-    each("ed", "rita", "rolf", "admin", ""),
-    state => state.put_customer(id, row),
-  ) == "only a marketer adds or renames a customer"
+test "a preview is its draft, filled from its description" {
+  (before, rule) = (with_story(:draft), "a preview is its draft, filled from its description")
+  expect refusal(before, "mia", state => set_stage(edit state, :previewed(norwegian))) is none
+
+  understated = Preview { ..norwegian, description: Description {} }
+  expect refusal(before, "mia", state => set_stage(edit state, :previewed(understated))) == rule
+
+  revised = Story {
+    ..drafted,
+    draft: Draft { title: "New", body: "New" },
+    stage: :previewed(norwegian),
+  }
+
+  expect refusal(with_story(:previewed(norwegian)), "mia", state => state.put_story("s", revised))
+    == rule
+}
+
+fn add_stories(edit state: State, count: Int) {
+  for i in 0..count { state.add_story("{i}", drafted) }
+}
+
+test "a customer has at most 500 stories" {
+  expect refusal(staffed(), "mia", state => add_stories(edit state, 500)) is none
+  expect refusal(staffed(), "mia", state => add_stories(edit state, 501))
+    == "This customer has too many stories."
 }
