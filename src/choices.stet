@@ -4,9 +4,7 @@ import ./companies { Company, Label }
 import ./customers { Customer, names_customer, too_few_matches }
 import ./descriptions { Description, crowd }
 import ./names { has_name }
-import ./search {
-  Candidate, Wanted, avoids, best_candidates, best_description, is_allowed, is_as_informative,
-}
+import ./search { Candidate, Search, Wanted, avoids, is_allowed, is_as_informative }
 
 // The customer that a story is about, with today's table and its own row in it.
 pub data Subject { customer: Customer, companies: Frozen<List<Company>>, row: Company }
@@ -61,14 +59,13 @@ pub fn Subject.pick(self, wanted: Wanted) -> Description {
     }
   }
 
-  minimum = @customer.safe_minimum(@companies.value)
-  best_description(@companies.value, @customer.all_known(), minimum, @row, wanted, @barred_labels())
-    else fail too_few_matches()
+  @options(wanted)[0].description
 }
 
 // The descriptions that are worth choosing, best first.
 pub fn Subject.options(self, wanted: Wanted) -> List<Candidate> {
   claim fails == @is_exposed()
+  claim if succeeds { not result.is_empty() }
   claim if succeeds {
     every option in result {
       @may_choose(option.description, wanted)
@@ -79,20 +76,22 @@ pub fn Subject.options(self, wanted: Wanted) -> List<Candidate> {
   claim if succeeds {
     every other: Description {
       if @may_choose(other, wanted) {
-        any option in result { option.description.is_as_narrow_as(other, @row) }
+        (any option in result { option.description.is_as_narrow_as(other, @row) })
+          and is_as_informative(@companies.value, result[0].description, other)
       }
     }
   }
 
-  minimum = @customer.safe_minimum(@companies.value)
-  options = best_candidates(
-    @companies.value,
-    @customer.all_known(),
-    minimum,
-    @row,
+  search = Search {
+    companies: @companies,
+    row: @row,
+    known: @customer.all_known(),
+    safe_minimum: @customer.safe_minimum(@companies.value),
     wanted,
-    @barred_labels(),
-  )
+    barred: @barred_labels(),
+  }
+
+  options = search.best_candidates()
   if options.is_empty() { fail too_few_matches() }
   options
 }

@@ -12,138 +12,93 @@ const rungs = [1, 10, 50, 100, 250, 500, 1_000, 2_500, 5_000, 10_000, 25_000, 50
 // How many companies a description fits along with what's known, and when it's read alone.
 pub data Candidate { description: Description, matches: Int, matches_alone: Int }
 
-// Returns none if what's `known` from earlier pieces already fits fewer than `minimum` companies.
-//
-// The best description fills the most slots, and among those, fits the fewest companies. A tie goes
-// to the narrowest industry, then region, then band. A label that's `barred` is never used.
-pub fn best_description(
-  companies: [Company],
-  known: [Description],
-  minimum: Int,
-  customer: Company,
+// All that the search for one story's description goes by.
+pub data Search {
+  companies: Frozen<List<Company>>,
+  row: Company,              // the customer's own
+  known: List<Description>,  // all that earlier pieces have made known
+  safe_minimum: Int,         // how many companies have to be left, allowing for the spare
   wanted: Wanted,
-  barred: [Label],
-) -> Description? {
-  claim (result is none) == (crowd(companies, known) < minimum)
-  claim if result is some(best) {
-    best.fits(customer) and is_allowed(best, wanted) and avoids(best, barred)
-  }
-
-  claim if result is some(best) { crowd(companies, known + [best]) >= minimum }
-
-  // No description that's true and safe is more informative.
-  claim if result is some(best) {
-    every other: Description {
-      if other.fits(customer)
-          and is_allowed(other, wanted)
-          and avoids(other, barred)
-          and crowd(companies, known + [other]) >= minimum {
-        is_as_informative(companies, best, other)
-      }
-    }
-  }
-
-  best_candidates(companies, known, minimum, customer, wanted, barred).first()?.description
+  barred: List<Label> = [],  // labels that mustn't be used
 }
 
-// The true descriptions that leave `minimum` companies, best first. One is left out if an earlier
-// one is at least as narrow.
-pub fn best_candidates(
-  companies: [Company],
-  known: [Description],
-  minimum: Int,
-  customer: Company,
-  wanted: Wanted,
-  barred: [Label],
-) -> List<Candidate> {
-  claim result.is_empty() == (crowd(companies, known) < minimum)
+// It's true of the customer, uses only the draft's slots and no barred label, and leaves enough
+// companies.
+pub spec fn Search.qualifies(self, description: Description) -> Bool {
+  description.fits(@row)
+    and is_allowed(description, @wanted)
+    and avoids(description, @barred)
+    and crowd(@companies.value, @known + [description]) >= @safe_minimum
+}
+
+// The descriptions that qualify, best first. One is left out if an earlier one is at least as
+// narrow. There are none if what's known already fits too few companies.
+//
+// The best description fills the most slots, and among those, fits the fewest companies. A tie goes
+// to the narrowest industry, then region, then band.
+pub fn Search.best_candidates(self) -> List<Candidate> {
+  claim result.is_empty() == (crowd(@companies.value, @known) < @safe_minimum)
   claim every candidate in result {
-    qualifies(candidate.description, companies, known, minimum, customer, wanted, barred)
-      and candidate.matches == crowd(companies, known + [candidate.description])
+    @qualifies(candidate.description)
+      and candidate.matches == crowd(@companies.value, @known + [candidate.description])
   }
 
   claim every other: Description {
-    if qualifies(other, companies, known, minimum, customer, wanted, barred) {
-      is_covered(other, result, customer)
-        and is_as_informative(companies, result[0].description, other)
+    if @qualifies(other) {
+      is_covered(other, result, @row)
+        and is_as_informative(@companies.value, result[0].description, other)
     }
   }
 
-  ranked = all_candidates(companies, known, minimum, customer, wanted, barred)
+  ranked = @all_candidates()
     .sorted_by(candidate => (blanks(candidate.description), candidate.matches_alone))
-  without_broader(ranked, customer)
+  without_broader(ranked, @row)
 }
 
-spec fn qualifies(
-  description: Description,
-  companies: [Company],
-  known: [Description],
-  minimum: Int,
-  customer: Company,
-  wanted: Wanted,
-  barred: [Label],
-) -> Bool {
-  description.fits(customer)
-    and is_allowed(description, wanted)
-    and avoids(description, barred)
-    and crowd(companies, known + [description]) >= minimum
-}
-
-spec fn is_covered(description: Description, candidates: [Candidate], customer: Company) -> Bool {
-  any candidate in candidates { candidate.description.is_as_narrow_as(description, customer) }
+spec fn is_covered(description: Description, candidates: [Candidate], row: Company) -> Bool {
+  any candidate in candidates { candidate.description.is_as_narrow_as(description, row) }
 }
 
 // They're in the order that settles a tie.
-fn all_candidates(
-  companies: [Company],
-  known: [Description],
-  minimum: Int,
-  customer: Company,
-  wanted: Wanted,
-  barred: [Label],
-) -> List<Candidate> {
-  claim result.is_empty() == (crowd(companies, known) < minimum)
+fn Search.all_candidates(self) -> List<Candidate> {
+  claim result.is_empty() == (crowd(@companies.value, @known) < @safe_minimum)
   claim every candidate in result {
-    qualifies(candidate.description, companies, known, minimum, customer, wanted, barred)
-      and candidate.matches == crowd(companies, known + [candidate.description])
-      and candidate.matches_alone == fitting(companies, candidate.description)
+    @qualifies(candidate.description)
+      and candidate.matches == crowd(@companies.value, @known + [candidate.description])
+      and candidate.matches_alone == fitting(@companies.value, candidate.description)
   }
 
   claim every other: Description {
-    if qualifies(other, companies, known, minimum, customer, wanted, barred) {
-      is_listed(other, result)
-    }
+    if @qualifies(other) { is_listed(other, result) }
   }
 
-  combined = combine(known)
-  suspects = companies.filter(company => combined.fits(company))
+  combined = combine(@known)
+  suspects = @companies.value.filter(company => combined.fits(company))
   prove every piece: Description {
-    fitting(suspects, piece) == crowd(companies, known + [piece])
+    fitting(suspects, piece) == crowd(@companies.value, @known + [piece])
   }
 
-  prove fitting(suspects, Description {}) == crowd(companies, known)
+  prove fitting(suspects, Description {}) == crowd(@companies.value, @known)
 
   safe_candidates(
-    companies,
+    @companies.value,
     suspects,
-    minimum,
-    label_options(customer.industry, wanted.industry, barred),
-    label_options(customer.region, wanted.region, barred),
-    size_options(customer.staff, wanted.size),
+    @safe_minimum,
+    label_options(@row.industry, @wanted.industry, @barred),
+    label_options(@row.region, @wanted.region, @barred),
+    size_options(@row.staff, @wanted.size),
   )
 }
 
-fn without_broader(ranked: [Candidate], customer: Company) -> List<Candidate> {
+fn without_broader(ranked: [Candidate], row: Company) -> List<Candidate> {
   claim result.first() == ranked.first()
   claim every candidate in result { ranked.has(candidate) }
-  claim every candidate in ranked { is_covered(candidate.description, result, customer) }
+  claim every candidate in ranked { is_covered(candidate.description, result, row) }
 
   var kept = List<Candidate>()
   for candidate in ranked {
     // Each one that was left out has a kept one that's as narrow, so it needn't be compared.
-    if not kept.any(
-      earlier => earlier.description.is_as_narrow_as(candidate.description, customer)
-    ) {
+    if not kept.any(earlier => earlier.description.is_as_narrow_as(candidate.description, row)) {
       kept.push(candidate)
     }
   }
@@ -186,24 +141,24 @@ fn blanks(description: Description) -> Int {
     + Int(description.size is none)
 }
 
-// Every combination of the options that fits at least `minimum` of the suspects.
+// Every combination of the options that fits at least `safe_minimum` of the suspects.
 fn safe_candidates(
   companies: [Company],
   suspects: [Company],
-  minimum: Int,
+  safe_minimum: Int,
   industries: [Label?],
   regions: [Label?],
   sizes: [Band?],
 ) -> List<Candidate> {
   claim every candidate in result {
     is_among(candidate.description, industries, regions, sizes)
-      and candidate.matches >= minimum
+      and candidate.matches >= safe_minimum
       and candidate.matches == fitting(suspects, candidate.description)
       and candidate.matches_alone == fitting(companies, candidate.description)
   }
 
   claim every other: Description {
-    if is_among(other, industries, regions, sizes) and fitting(suspects, other) >= minimum {
+    if is_among(other, industries, regions, sizes) and fitting(suspects, other) >= safe_minimum {
       is_listed(other, result)
     }
   }
@@ -219,13 +174,13 @@ fn safe_candidates(
           if (is_among(other, industries[..i], regions, sizes)
                 or is_among(other, [industry], regions[..r], sizes)
                 or is_among(other, [industry], [region], sizes[..s]))
-              and fitting(suspects, other) >= minimum {
+              and fitting(suspects, other) >= safe_minimum {
             is_listed(other, safe)
           }
         }
 
         matches = suspect_staff.count(staff => band_fits(size, staff))
-        if matches < minimum { continue }
+        if matches < safe_minimum { continue }
         matches_alone = all_staff.count(staff => band_fits(size, staff))
         description = Description { industry, region, size }
         safe.push(Candidate { description, matches, matches_alone })

@@ -3,8 +3,19 @@ import ./samples { banking, company, insurance, market, norway, shipping, spain,
 
 const everything = Wanted { industry: true, region: true, size: true }
 
-fn describe_fjord(known: [Description], minimum: Int, wanted: Wanted) -> Description? {
-  best_description(market(), known, minimum, market()[0], wanted, [])
+// The best description of the table's first row.
+fn describe_first(
+  table: [Company],
+  known: [Description],
+  safe_minimum: Int,
+  wanted: Wanted,
+) -> Description? {
+  search = Search { companies: Frozen.of(copy table), row: table[0], known, safe_minimum, wanted }
+  search.best_candidates().first()?.description
+}
+
+fn describe_fjord(known: [Description], safe_minimum: Int, wanted: Wanted) -> Description? {
+  describe_first(market(), known, safe_minimum, wanted)
 }
 
 test "a description is broadened only as far as the agreed number needs" {
@@ -34,7 +45,7 @@ test "the smallest and the largest companies get a band" {
     (100_000_000, Band { min: 100_000, max: none }),
   ] {
     twins = [company("a", banking, spain, staff), company("b", banking, spain, staff)]
-    expect best_description(twins, [], 2, twins[0], Wanted { size: true }, [])?.size == band
+    expect describe_first(twins, [], 2, Wanted { size: true })?.size == band
   }
 }
 
@@ -51,27 +62,22 @@ fn Sketch.company(self) -> Company {
   )
 }
 
-// Every description of `customer` that uses only the wanted slots, worked out the slow way.
-fn true_descriptions(customer: Company, wanted: Wanted) -> List<Description> {
+// Every description of `row` that uses only the wanted slots, worked out the slow way.
+fn true_descriptions(row: Company, wanted: Wanted) -> List<Description> {
   var found: List<Description> = [Description {}]
   if wanted.industry {
-    found += found.flat_map(rest => customer.industry.map(industry => Description {
-      ..rest,
-      industry,
-    }))
+    found += found.flat_map(rest => row.industry.map(industry => Description { ..rest, industry }))
   }
 
   if wanted.region {
-    found += found.flat_map(rest => customer.region.map(region => Description { ..rest, region }))
+    found += found.flat_map(rest => row.region.map(region => Description { ..rest, region }))
   }
 
   if wanted.size {
     var sizes = List<Band>()
-    for min in rungs.filter(rung => rung <= customer.staff) {
+    for min in rungs.filter(rung => rung <= row.staff) {
       if min > 1 { sizes.push(Band { min, max: none }) }
-      for next in rungs.filter(rung => rung > customer.staff) {
-        sizes.push(Band { min, max: next - 1 })
-      }
+      for next in rungs.filter(rung => rung > row.staff) { sizes.push(Band { min, max: next - 1 }) }
     }
 
     found += found.flat_map(rest => sizes.map(size => Description { ..rest, size }))
@@ -86,13 +92,13 @@ test "each piece of a series is as informative as any that's safe" (
   caution: Choice,
   series: [Wanted; 3],
 ) {
-  (customer, minimum) = (own.company(), 2 + caution)
-  companies = [customer] + others.map(other => other.company())
+  (row, safe_minimum) = (own.company(), 2 + caution)
+  companies = [row] + others.map(other => other.company())
   var known = List<Description>()
   for wanted in series {
-    safe = true_descriptions(customer, wanted)
-      .filter(option => count_matches(companies, known + [option]) >= minimum)
-    best = best_description(companies, known, minimum, customer, wanted, []) else {
+    safe = true_descriptions(row, wanted)
+      .filter(option => count_matches(companies, known + [option]) >= safe_minimum)
+    best = describe_first(companies, known, safe_minimum, wanted) else {
       expect safe.is_empty()
       return
     }
