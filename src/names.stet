@@ -1,5 +1,6 @@
-// How companies' names are compared with each other, and looked for in a story.
-part name_search
+// How companies' names are compared with each other, and looked for in a story. To look for a name,
+// this turns it and the text into tokens, and name_matcher.stet compares the two lists.
+part name_matcher
 
 import bitset { BitSet }
 import unicode
@@ -16,12 +17,17 @@ pub fn has_name(text: Str, names: [Text]) -> Bool { any_has_name([text], names) 
 
 // The same for several texts. No name runs on from one of them into the next.
 pub fn any_has_name(texts: [Text], names: [Text]) -> Bool {
-  var search = Search(names.flat_map(name => forms(name)))
-  texts.any(text => forms(text).any(tokens => search.finds_name(tokens)))
+  var matcher = NameMatcher(names.flat_map(name => forms(name)))
+  texts.any(text => forms(text).any(tokens => matcher.finds_name(tokens)))
 }
 
-// A digit counts as a letter here. A gap may be read as nothing or as a space, and so may a sign.
-type Token = letter(Char) | space | gap | sign(Char)
+// A part of a name or a text. "K.L.P." is `space k sign l sign p sign space`, and "3M" is
+// `space 3 gap m space`.
+type Token =
+  | letter(Char)  // a folded letter, digit or vowel mark
+  | space
+  | gap         // where a word may end but needn't, so it's read as nothing or as a space
+  | sign(Char)  // read as a gap, or as the letters that it stands for
 
 // An accent that follows a sign belongs to the letter before, if the sign is read as nothing. They
 // have to be joined before they're folded, so such a text has a second form.
@@ -64,7 +70,7 @@ fn add_letters(edit tokens: List<Token>, word: Str) {
   }
 }
 
-// What a sign stands for, such as "tm" for "™".
+// What a sign stands for, such as `t m` for "™". A dot stands for no letters, and is just a gap.
 fn spelled_out(sign: Char) -> List<Token> {
   var tokens = List<Token>()
   if not unicode.is_default_ignorable(sign) { add_letters(edit tokens, "{sign}") }

@@ -59,6 +59,8 @@ expect has_name("O2 saved money", ["O₂"]) and has_name("O₂ saved money", ["O
 expect has_name("Polaris saved money", ["Polaris™"])
 expect has_name("ABC saved money", ["ⒶⒷⒸ"]) and not has_name("A firm", ["ⒶⒷⒸ"])
 
+expect has_name("½", ["1"]) and has_name("山㍿", ["山株式"])  // These end inside the sign.
+
 // An accepted limit: a sign with a combining accent on it isn't read as the accented letter.
 expect not has_name("Ⓐ\u{30a}s Life", ["Ås Life"])
 
