@@ -179,7 +179,7 @@ test "a withdrawn piece still counts as known" {
   })
 }
 
-test "a label that a piece implied is counted in a later table, even after its withdrawal" {
+test "a label that a piece came under is counted in a later table, even after its withdrawal" {
   with_server(() => {
     office = open_office()
     rita = office.add_customer("fjord", 3)

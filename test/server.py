@@ -9,8 +9,8 @@ import os
 import subprocess
 import time
 
-ADMIN = {"name": "admin", "password": "the admin's password"}
 PASSWORD = "a long password"
+ADMIN = {"name": "admin", "password": PASSWORD}
 
 # The longest that each route has taken, in seconds.
 slowest = {}
