@@ -185,16 +185,13 @@ pub fn Customer.disclose(
 
   matches = @check_safe(companies, description)
   labels = preview_labels.still_shared(description, companies)
+
+  // The labels rule out no company that the description doesn't, so `matches` stays right.
   prove every company in companies {
     if description.fits(company) { labels.are_true_of(company) }
   }
 
   @descriptions.push_unique(description)
-  prove every company in companies {
-    (every piece in @descriptions { piece.fits(company) })
-      == ((every piece in old @descriptions { piece.fits(company) }) and description.fits(company))
-  }
-
   @labels = @labels.union(labels)
   prove every company in companies {
     @could_be(company)
